@@ -1,0 +1,18 @@
+// The office's older screener, legacy/screener.py. old_screener.py answers this port.
+
+pub type Cents = Int where it >= 0
+
+// What the old screener made of one applicant. Its amounts are for a month of four weeks.
+pub data OldResult { is_eligible: Bool, household_size: Size, income: i128, limit: Cents }
+
+// The office's table of limits can't be used.
+pub data BadLimits { message: Text }
+
+pub port OldScreener {
+  // Returns the monthly limits for households of 1 to `largest` people, in that order.
+  monthly_limits(limits_csv: Str, largest: Size) readonly -> List<Cents> fails BadLimits
+    guarded claim if succeeds { result.size == largest }
+
+  // Returns a result for each applicant, in order. The caller has checked the applicants' format.
+  screen_all(limits_csv: Str, applicants_json: Str) readonly -> List<OldResult> fails BadLimits
+}
