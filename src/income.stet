@@ -1,0 +1,44 @@
+// Adds up entries as ranges. Everything is in cents a year, so regular pay is never rounded.
+import ./case { Entry, Natural, Period }
+
+// With no `high`, there's no telling how large it is. An i128 has room for any amounts' total.
+pub data Range { low: i128, high: i128? }
+
+pub fn Range.plus(self, other: Range) -> Range {
+  high: i128? = if @high is some(a) and other.high is some(b) { a + b } else { none }
+  Range { low: @low + other.low, high }
+}
+
+// The smallest range that holds both.
+pub fn Range.or_else(self, other: Range) -> Range {
+  high: i128? = if @high is some(a) and other.high is some(b) { max(a, b) } else { none }
+  Range { low: min(@low, other.low), high }
+}
+
+// What's left after `deductions`, which can't take it below zero.
+pub fn Range.less(self, deductions: Range) -> Range {
+  low: i128 = if deductions.high is some(most) { max(@low - most, 0) } else { 0 }
+  high: i128? = if @high is some(most) { max(most - deductions.low, 0) } else { none }
+  Range { low, high }
+}
+
+// An irregular payment is rounded down, in the applicant's favor, by less than a cent a year.
+fn yearly_cents(cents: Natural, period: Period) -> i128 {
+  match period {
+    :regular(frequency) => i128(cents) * frequency.times_a_year
+    :once_in(weeks) => i128(cents) * 52 / weeks
+  }
+}
+
+pub fn yearly(entry: Entry) -> Range {
+  Range {
+    low: yearly_cents(entry.amount.low, entry.period),
+    high: entry.amount.high.map(most => yearly_cents(most, entry.period)),
+  }
+}
+
+pub fn total(entries: [Entry]) -> Range {
+  var sum = Range { low: 0, high: 0 }
+  for entry in entries { sum = sum.plus(yearly(entry)) }
+  sum
+}
