@@ -1,0 +1,116 @@
+// Small generated cases, and a slow model that tries every way that their facts could turn out.
+import ./builders { applicant, between }
+import ./case { Case, Entry, Estimate, Natural, Period, Person, Relationship }
+import ./screening { Verdict }
+
+type Small = Int where 0 <= it <= 6
+
+type Amount = exact(Small) | range(Small, Small) | at_least(Small) | missing
+type Pay = weekly | monthly | irregular
+type Stay = away | half | near_half | unasked
+data DrawnEntry { amount: Amount, pay: Pay }
+data DrawnPerson { relationship: Relationship, is_opposing: Bool, stay: Stay, entry: DrawnEntry? }
+type FewPeople = List<DrawnPerson> where it.size <= 3
+
+// The limits are in no order, since nothing says that an office's have to rise.
+pub data Drawn { own: DrawnEntry, people: FewPeople, deduction: DrawnEntry?, limits: [Small; 4] }
+
+// More cents than all the other amounts and a limit put together, however they're paid.
+pub const plenty = 2000
+
+fn entries(drawn: DrawnEntry?) -> List<Entry> {
+  entry = drawn else return []
+  amount = match entry.amount {
+    :exact(cents) => Estimate.exactly(cents)
+    :range(a, b) => between(min(a, b), max(a, b))
+    :at_least(low) => Estimate { low, high: none }
+    :missing => Estimate.unknown()
+  }
+
+  period: Period = match entry.pay {
+    :weekly => :regular(:week)
+    :monthly => :regular(:month)
+    :irregular => :once_in(3)
+  }
+
+  [Entry { label: "pay", amount, period }]
+}
+
+fn person(drawn: DrawnPerson) -> Person {
+  Person {
+    name: "Kim",
+    relationship: drawn.relationship,
+    is_opposing_party: drawn.is_opposing,
+    nights: match drawn.stay {
+      :away => between(0, 181)
+      :half => between(182, 182)
+      :near_half => between(180, 183)
+      :unasked => between(0, 366)
+    },
+    income: entries(drawn.entry),
+  }
+}
+
+pub fn Drawn.case(self) -> Case {
+  applicant(entries(@own), @people.map(drawn => person(drawn)), entries(@deduction))
+}
+
+pub fn Drawn.monthly_limits(self) -> List<Natural> {
+  var limits = List<Natural>()
+  for limit in @limits { limits.push(limit * 3) }
+  limits
+}
+
+// A verdict only moves one way as an amount grows, so its ends stand for all that's between them.
+fn ends(estimate: Estimate, top: Int) -> List<Int> { [estimate.low, estimate.high else top] }
+
+fn yearly_totals(listed: [Entry], top: Int) -> List<Int> {
+  var totals: List<Int> = [0]
+  for entry in listed {
+    yearly = ends(entry.amount, top).map(cents => match entry.period {
+      :regular(:week) => cents * 52
+      :regular(:month) => cents * 12
+      :regular(_) => panic("not drawn")
+      :once_in(weeks) => cents * 52 / weeks
+    })
+
+    totals = totals.flat_map(total => yearly.map(cents => total + cents))
+  }
+
+  totals
+}
+
+// Every pair of a size and a gross yearly income that the household could have.
+fn outcomes(case: Case) -> List<(Int, Int)> {
+  var found: List<(Int, Int)> = yearly_totals(case.income, plenty * plenty).map(own => (1, own))
+  for other in case.people {
+    var next = List<(Int, Int)>()
+    for (size, gross) in found {
+      for nights in ends(other.nights, 366) {
+        if other.is_opposing_party or other.relationship == :other or nights < 182 {
+          next.push((size, gross))
+        } else {
+          for theirs in yearly_totals(other.income, plenty * plenty) {
+            next.push((size + 1, gross + theirs))
+          }
+        }
+      }
+    }
+
+    found = next
+  }
+
+  found
+}
+
+// An open deduction is tried at its low end, and at more than any income that is tried.
+pub fn verdict(case: Case, limits: [Natural]) -> Verdict {
+  var can_pass = false, can_fail = false
+  for (size, gross) in outcomes(case) {
+    for deducted in yearly_totals(case.deductions, plenty * plenty * plenty) {
+      if gross - deducted <= limits[size - 1] * 12 { can_pass = true } else { can_fail = true }
+    }
+  }
+
+  if can_pass and can_fail { :undecided } else if can_pass { :eligible } else { :ineligible }
+}

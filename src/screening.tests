@@ -1,0 +1,54 @@
+import ./builders { applicant, between, child, earning, monthly, partner }
+import ./case { Estimate, Person }
+import ./model
+
+const office: List<Natural> = [1000, 1500, 2000]
+
+test "income at the limit is eligible, and a cent more isn't" {
+  expect verdict(applicant(earning(1000)), office) == :eligible
+  expect verdict(applicant(earning(1001)), office) == :ineligible
+  expect verdict(applicant([monthly(between(1000, 1001))]), office) == :undecided
+}
+
+test "missing income is undecided, unless what's known is already too much" {
+  missing: List<case.Entry> = [monthly(Estimate.unknown())]
+  expect verdict(applicant(missing), office) == :undecided
+  expect verdict(applicant([], [partner(missing)]), office) == :undecided
+  expect verdict(applicant(earning(1500), [partner(missing)]), office) == :undecided
+  expect verdict(applicant(earning(1501), [partner(missing)]), office) == :ineligible
+}
+
+test "nobody is turned away while a deduction could bring them under" {
+  expect verdict(applicant(earning(1200), [], earning(200)), office) == :eligible
+  expect verdict(applicant(earning(1200), [], [monthly(between(0, 199))]), office) == :ineligible
+  expect verdict(applicant(earning(9000), [], [monthly(Estimate.unknown())]), office) == :undecided
+}
+
+test "the opposing party adds neither income nor a person" {
+  theirs = each(earning(9000), [monthly(Estimate.unknown())])
+  opponent = Person { ..partner(theirs), is_opposing_party: true }
+  expect compare(applicant(earning(900), [opponent]), office)
+    == compare(applicant(earning(900)), office)
+}
+
+test "an uncertain member's income goes with the larger limit" {
+  unsure = between(100, 200)
+  expect verdict(applicant(earning(900), [child(unsure, earning(600))]), office) == :eligible
+  expect verdict(applicant(earning(1100), [child(unsure, earning(401))]), office) == :ineligible
+  expect verdict(applicant(earning(1100), [child(unsure, earning(400))]), office) == :undecided
+}
+
+test "a size that's reached in two ways covers both" {
+  unsure = between(100, 200)
+  people = [child(unsure, earning(10)), child(unsure, earning(30))]
+  expect compare(applicant([], people), office).map(each => (each.size, each.countable)) == [
+    (1, Range { low: 0, high: 0 }),
+    (2, Range { low: 120, high: 360 }),
+    (3, Range { low: 480, high: 480 }),
+  ]
+}
+
+test "the verdict is the one that trying every outcome gives" (drawn: model.Drawn) {
+  expect verdict(drawn.case(), drawn.monthly_limits())
+    == model.verdict(drawn.case(), drawn.monthly_limits())
+}
