@@ -1,0 +1,138 @@
+// Reads the file of applicants, whose format is in README.md.
+//
+// Whatever is left out or null is unknown. A field with a name that isn't known is refused, so that
+// a misspelled `opposing_party` can't put that person's income in.
+import json { Node }
+import unicode
+import ./case { Case, Entry, Estimate, Frequency, Natural, Person, Relationship, Weeks }
+
+const most_nights = 366
+
+table Deduction  | label: Str {
+  child_support  | "child support paid"
+  dependent_care | "dependent care"
+  medical        | "medical costs"
+  work_expenses  | "work expenses"
+}
+
+pub fn read_cases(source: [u8]) -> List<Case> {
+  document = json.parse(source)
+  var cases = List<Case>(), ids = Set<Text>()
+  for node in document.root().items() {
+    case = read_case(node)
+    if not ids.add(case.id) { fail node.at("id").error("is another applicant's too") }
+    cases.push(case)
+  }
+
+  cases
+}
+
+fn read_case(node: Node) -> Case {
+  node.deny_unknown_names(["id", "name", "income", "people", "deductions"])
+  id = read_words(node.at("id"))
+  name = read_words(node.at("name"))
+
+  // Someone who's listed twice could be the opposing party once, and still be counted.
+  var people = List<Person>(), names = Set.of([unicode.name_key(name)])
+  for listed in node.at("people").items() {
+    person = read_person(listed)
+    if not names.add(unicode.name_key(person.name)) {
+      fail listed.at("name").error("is already listed in this case")
+    }
+
+    people.push(person)
+  }
+
+  income = read_income(node.at("income"))
+  Case { id, name, income, people, deductions: read_deductions(node.at("deductions")) }
+}
+
+fn read_person(node: Node) -> Person {
+  node.deny_unknown_names(["name", "relationship", "opposing_party", "nights", "income"])
+  opposing = node.at("opposing_party")
+  nights = read_estimate(node.at("nights"), count => count.int(0, most_nights))
+  Person {
+    name: read_words(node.at("name")),
+    relationship: Relationship.from_name(node.at("relationship").text())
+      else fail node.at("relationship").error("must be partner, child, dependent or other"),
+    is_opposing_party: opposing.value() is not :missing and opposing.bool(),
+    nights: Estimate { low: nights.low, high: nights.high else most_nights },
+    income: read_income(node.at("income")),
+  }
+}
+
+// Stands for a whole list that nobody has asked about.
+fn unasked(label: Str) -> List<Entry> {
+  [Entry { label, amount: Estimate.unknown(), period: :regular(:month) }]
+}
+
+fn read_income(node: Node) -> List<Entry> {
+  if not node.has_value() { return unasked("total income") }
+
+  var entries = List<Entry>()
+  for source in node.items() {
+    if source.get("payments") is none and source.get("weeks") is none {
+      source.deny_unknown_names(["source", "amount", "per"])
+      entries.push(read_regular(source, read_words(source.at("source"))))
+    } else {
+      entries.append(read_irregular(source))
+    }
+  }
+
+  entries
+}
+
+fn read_deductions(node: Node) -> List<Entry> {
+  if not node.has_value() { return unasked("total deductions") }
+
+  node.list(f: cost => {
+    cost.deny_unknown_names(["kind", "amount", "per"])
+    kind = Deduction.from_name(cost.at("kind").text()) else fail cost.at("kind")
+      .error("must be child_support, dependent_care, medical or work_expenses")
+    read_regular(cost, kind.label)
+  })
+}
+
+fn read_regular(node: Node, label: Str) -> Entry {
+  frequency = Frequency.from_name(node.at("per").text())
+    else fail node.at("per").error("must be week, two_weeks, half_month, month or year")
+  Entry { label, amount: read_dollars(node.at("amount")), period: :regular(frequency) }
+}
+
+// An empty list of payments is refused, since it may be a form that was never filled in.
+fn read_irregular(node: Node) -> List<Entry> {
+  node.deny_unknown_names(["source", "payments", "weeks"])
+  source = read_words(node.at("source"))
+  weeks: Weeks = node.at("weeks").int(min: 1)
+  payments = node.at("payments").list(min_items: 1, f: payment => read_dollars(payment))
+  List.filled_by(payments.size, at => {
+    Entry { label: "{source}, payment {at + 1}", amount: payments[at], period: :once_in(weeks) }
+  })
+}
+
+fn read_dollars(node: Node) -> Estimate {
+  read_estimate(node, dollars => {
+    if dollars.value() is not :number(_) { fail dollars.error("must be a number of dollars") }
+    dollars.decimal(0, Int.max_value(), places: 2)
+  })
+}
+
+// Reads a number, nothing at all, or a range with either end or both.
+fn read_estimate(node: Node, read_number: fn(Node) -> Natural fails json.Error) -> Estimate {
+  if not node.has_value() { return Estimate.unknown() }
+  if node.value() is not :object(_) { return Estimate.exactly(read_number(node)) }
+
+  node.deny_unknown_names(["low", "high"])
+  low: Natural = if node.at("low").has_value() { read_number(node.at("low")) } else { 0 }
+  if not node.at("high").has_value() { return Estimate { low, high: none } }
+
+  high = read_number(node.at("high"))
+  if high < low { fail node.at("high").error("is less than low") }
+  Estimate { low, high }
+}
+
+fn read_words(node: Node) -> Text {
+  words = node.text()
+  if unicode.trim(words).is_empty() { fail node.error("can't be blank") }
+  words
+}

@@ -1,0 +1,118 @@
+import ./builders { between }
+
+fn file_with(fields: Str) -> Text { `[{"id": "1", "name": "Ann", ` + fields + "}]" }
+fn with_income(entry: Str) -> Text { file_with(`"people": [], "income": [` + entry + "]") }
+
+fn with_child(fields: Str) -> Text {
+  file_with(`"people": [{"name": "Kim", "relationship": "child"` + fields + "}]")
+}
+
+fn with_amount(amount: Str) -> Text {
+  with_income(`{"source": "pay", "per": "week", "amount": ` + amount + "}")
+}
+
+fn amount_of(amount: Str) -> Estimate { read_cases(with_amount(amount))[0].income[0].amount }
+fn read_child(fields: Str) -> Person { read_cases(with_child(fields))[0].people[0] }
+
+fn refusal(source: Str) -> Text {
+  _ = read_cases(source) catch e { return "{e.path}: {e.reason}" }
+  "accepted"
+}
+
+test "an amount is a number or a range" {
+  expect amount_of("412.5") == Estimate.exactly(41_250)
+  expect amount_of("0") == Estimate.exactly(0)
+  expect amount_of(`{"low": 1, "high": 2.01}`) == between(100, 201)
+  expect amount_of(`{"high": 2}`) == between(0, 200)
+  expect amount_of(`{"low": 1}`) == Estimate { low: 100, high: none }
+}
+
+test "no way of leaving out an amount reads as zero" {
+  expect amount_of(each("null", `{}`, `{"low": null, "high": null}`)) == Estimate.unknown()
+  expect read_cases(with_income(`{"source": "pay", "per": "week"}`))[0].income
+    == [Entry { label: "pay", amount: Estimate.unknown(), period: :regular(:week) }]
+}
+
+test "a list that's left out is unknown, and only an empty one means none" {
+  unknown = read_cases(file_with(`"people": []` + each("", `, "income": null, "deductions": null`)))
+  expect unknown[0].income.map(entry => entry.amount) == [Estimate.unknown()]
+  expect unknown[0].deductions.map(entry => entry.amount) == [Estimate.unknown()]
+  expect read_child(each("", `, "income": null`)).income.map(entry => entry.amount)
+    == [Estimate.unknown()]
+
+  nothing = read_cases(file_with(`"people": [], "income": [], "deductions": []`))
+  expect nothing[0].income.is_empty() and nothing[0].deductions.is_empty()
+}
+
+test "irregular pay is an entry for each payment" {
+  expect read_cases(with_income(`{"source": "tips", "weeks": 6, "payments": [3, null]}`))[0].income
+    == [
+      Entry { label: "tips, payment 1", amount: Estimate.exactly(300), period: :once_in(6) },
+      Entry { label: "tips, payment 2", amount: Estimate.unknown(), period: :once_in(6) },
+    ]
+}
+
+test "a deduction has a kind" {
+  source =
+    file_with(`"people": [], "deductions": [{"kind": "medical", "amount": 5, "per": "year"}]`)
+  expect read_cases(source)[0].deductions
+    == [Entry { label: "medical costs", amount: Estimate.exactly(500), period: :regular(:year) }]
+  expect refusal(source.replace("medical", "rent"))
+    == "[0].deductions[0].kind: must be child_support, dependent_care, medical or work_expenses"
+}
+
+test "nights are at most a year" {
+  expect read_child(`, "nights": 182`).nights == Estimate.exactly(182)
+  expect read_child(`, "nights": {"low": 90}`).nights == between(90, 366)
+  expect read_child("").nights == between(0, 366)
+  expect read_cases(with_child(`, "nights": 367`)) fails json.Error {
+    path: "[0].people[0].nights",
+    ..,
+  }
+}
+
+test "the opposing party can't be lost by a slip" {
+  expect read_child(`, "opposing_party": true`).is_opposing_party
+  expect not read_child(each("", `, "opposing_party": false`)).is_opposing_party
+
+  slip = each(
+    `, "oposing_party": true`,
+    `, "opposing_party": "yes"`,
+    `, "opposing_party": null`,
+    `, "opposing_party": true, "opposing_party": false`,
+  )
+  expect read_cases(with_child(slip)) fails json.Error { .. }
+}
+
+test "nobody is listed twice" {
+  again = `}, {"name": " KIM", "relationship": "other", "opposing_party": true`
+  expect refusal(with_child(again)) == "[0].people[1].name: is already listed in this case"
+  expect refusal(with_child("").replace("Kim", "ann"))
+    == "[0].people[0].name: is already listed in this case"
+
+  one = `{"id": "1", "name": "Ann", "people": []}`
+  expect refusal("[{one}, {one}]") == "[1].id: is another applicant's too"
+}
+
+test "an amount that can't be money is refused" {
+  amount = each("-1", "1.005", `"12"`, `""`, "false", "1e30", `{"low": 2, "high": 1}`, `{"min": 1}`)
+  expect read_cases(with_amount(amount)) fails json.Error { .. }
+}
+
+test "an entry that doesn't say what time it covers is refused" {
+  entry = each(
+    `{"source": "pay", "amount": 1}`,
+    `{"source": "pay", "amount": 1, "per": "day"}`,
+    `{"source": "pay", "payments": [1]}`,
+    `{"source": "pay", "payments": [1], "weeks": 0}`,
+    `{"source": "pay", "payments": [], "weeks": 4}`,
+    `{"source": "pay", "payments": null, "weeks": 4}`,
+    `{"source": "pay", "payments": [1], "weeks": 4, "per": "week"}`,
+  )
+  expect read_cases(with_income(entry)) fails json.Error { .. }
+}
+
+test "a case needs a name and a list of people" {
+  expect read_cases(`[{"id": "1", "name": "Ann"}]`) fails json.Error { path: "[0].people", .. }
+  expect refusal(`[{"id": "1", "name": " ", "people": []}]`) == "[0].name: can't be blank"
+}
