@@ -1,16 +1,16 @@
 // The office's older screener, legacy/screener.py. old_screener.py answers this port.
 
-pub type Cents = Int where it >= 0
+import ./case { Natural }
 
-// What the old screener made of one applicant. Its amounts are for a month of four weeks.
-pub data OldResult { is_eligible: Bool, household_size: Size, income: i128, limit: Cents }
+// What the old screener made of one applicant. Its amounts are cents for a month of four weeks.
+pub data OldResult { is_eligible: Bool, household_size: Size, income: i128, limit: Natural }
 
 // The office's table of limits can't be used.
 pub data BadLimits { message: Text }
 
 pub port OldScreener {
-  // Returns the monthly limits for households of 1 to `largest` people, in that order.
-  monthly_limits(limits_csv: Str, largest: Size) readonly -> List<Cents> fails BadLimits
+  // Returns the monthly limits, in cents, for households of 1 to `largest` people, in that order.
+  monthly_limits(limits_csv: Str, largest: Size) readonly -> List<Natural> fails BadLimits
     guarded claim if succeeds { result.size == largest }
 
   // Returns a result for each applicant, in order. The caller has checked the applicants' format.

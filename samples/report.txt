@@ -1,0 +1,14 @@
+ID   Name         Old         New           Size          Monthly income      Limit
+A1   Ada Quill    eligible    eligible         1               $1,200.00  $1,650.00
+A2   Ben Marsh    eligible    ineligible *     1               $1,733.34  $1,650.00
+A3   Cora Vale    ineligible  eligible *       2               $1,950.00  $2,230.00
+A4   Dev Rowan    eligible    undecided *      2       $1,500.00 or more  $2,230.00
+A5   Eli Thorn    eligible    undecided *      1               $2,000.00  $1,650.00
+                                               2               $2,000.00  $2,230.00
+A6   Fay Orchard  eligible    undecided *      1       $1,348.75 or more  $1,650.00
+A7   Gus Pike     ineligible  eligible *       2  $2,023.34 to $2,153.34  $2,230.00
+A8   Hana Frost   ineligible  ineligible       2       $3,416.67 or more  $2,230.00
+A9   Ines Lark    ineligible  eligible *       1               $1,100.00  $1,650.00
+A10  Jon Birch    eligible    undecided *      1  $1,316.67 to $1,900.00  $1,650.00
+
+* Changed for 8 of 10: 3 to eligible, 1 to ineligible, 4 to undecided.
