@@ -12,3 +12,24 @@ A9   Ines Lark    ineligible  eligible *       1               $1,100.00  $1,650
 A10  Jon Birch    eligible    undecided *      1  $1,316.67 to $1,900.00  $1,650.00
 
 * Changed for 8 of 10: 3 to eligible, 1 to ineligible, 4 to undecided.
+
+A4 Dev Rowan is undecided.
+  Settles it: Sam Rowan's total income
+    eligible if at most $730.00 a month
+    ineligible if at least $730.01 a month
+
+A5 Eli Thorn is undecided.
+  Settles it: Mia Thorn's nights in the home
+    ineligible if at most 181 a year
+    eligible if at least 182 a year
+
+A6 Fay Orchard is undecided.
+  Settles it: Fay Orchard's day labor, payment 3
+    eligible if at most $278.07
+    ineligible if at least $278.08
+
+A10 Jon Birch is undecided.
+  May settle it: Jon Birch's deliveries
+    eligible if at most $392.30 a week
+    ineligible if at least $426.93 a week
+  Not enough alone: work expenses

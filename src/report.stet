@@ -1,17 +1,26 @@
 // Words the results for a caseworker.
+import printf
 import unicode
-import ./case { Case, Natural }
+import ./case { Case, Entry, Natural }
 import ./income { Range }
 import ./old_screener { OldResult }
+import ./questions { Fact, Question }
 import ./screening { Comparison, Verdict }
 
 // One applicant, as both screeners see them.
-pub data Screened { case: Case, before: OldResult, verdict: Verdict, comparisons: List<Comparison> }
+pub data Screened {
+  case: Case,
+  before: OldResult,
+  verdict: Verdict,
+  comparisons: List<Comparison>,
+  to_ask: List<Question>,
+}
 
 pub fn Screened.new(take case: Case, before: OldResult, limits: [Natural]) -> Screened {
   verdict = screening.verdict(case, limits)
   comparisons = screening.compare(case, limits)
-  Screened { case, before, verdict, comparisons }
+  to_ask = questions.to_settle(case, limits)
+  Screened { case, before, verdict, comparisons, to_ask }
 }
 
 fn Screened.old_verdict(self) -> Verdict {
@@ -68,4 +77,65 @@ fn tally(results: [Screened]) -> Text {
   "* Changed for {changed.size} of {results.size}: {counts.join(", ")}.\n"
 }
 
-pub fn summary(results: [Screened]) -> Text { "{results_table(results)}\n{tally(results)}" }
+// What a fact is called, and the entry whose amount it is. Only nights have no entry.
+fn subject(case: Case, fact: Fact) -> (Text, Entry?) {
+  match fact {
+    :own_income(at) => ("{case.name}'s {case.income[at].label}", case.income[at])
+    :nights(person) => ("{case.people[person].name}'s nights in the home", none)
+    :their_income(person, at) => {
+      entry = case.people[person].income[at]
+      ("{case.people[person].name}'s {entry.label}", entry)
+    }
+    :deduction(at) => (case.deductions[at].label, case.deductions[at])
+  }
+}
+
+fn answer_words(answer: Natural, entry: Entry?) -> Text {
+  match entry?.period {
+    none => "{answer} a year"
+    some(:once_in(_)) => dollars(answer)
+    some(:regular(frequency)) => "{dollars(answer)} {frequency.words}"
+  }
+}
+
+fn question_lines(case: Case, question: Question) -> List<Text> {
+  (name, entry) = subject(case, question.fact)
+  heading = match question.power() {
+    :settles => "Settles it"
+    :may_settle => "May settle it"
+    :not_alone => "Not enough alone"
+  }
+
+  var lines: List<Text> = ["  {heading}: {name}"]
+  if question.if_low is some(outcome) {
+    most = outcome.answers.high else panic("the lowest answers end at a cut")
+    lines.push("    {outcome.verdict.name} if at most {answer_words(most, entry)}")
+  }
+
+  if question.if_high is some(outcome) {
+    lines.push("    {outcome.verdict.name} if at least {answer_words(outcome.answers.low, entry)}")
+  }
+
+  lines
+}
+
+// Names and labels come from a file, so they mustn't reach the terminal with control characters.
+fn paragraph(lines: [Text]) -> Text {
+  lines.map(line => "{printf.replace_control_chars(line)}\n").join("")
+}
+
+fn what_to_ask(screened: Screened) -> Text {
+  case = screened.case
+  var lines: List<Text> = ["{case.id} {case.name} is undecided."]
+  for question in screened.to_ask { lines.append(question_lines(case, question)) }
+  paragraph(lines)
+}
+
+pub fn summary(results: [Screened]) -> Text {
+  var sections: List<Text> = [results_table(results), tally(results)]
+  for screened in results {
+    if screened.verdict == :undecided { sections.push(what_to_ask(screened)) }
+  }
+
+  sections.join("\n")
+}

@@ -1,3 +1,10 @@
+import ./builders { applicant, between, monthly, partner }
+
+fn screened(take case: Case) -> Screened {
+  before = OldResult { is_eligible: true, household_size: 1, income: 0, limit: 1000 }
+  Screened(case, before, [1000, 1500])
+}
+
 test "dollars have commas and two places" {
   expect dollars(5) == "$0.05"
   expect dollars(123_456_700) == "$1,234,567.00"
@@ -11,4 +18,19 @@ test "a missing amount isn't shown as zero" {
 
 test "a yearly cent over the limit shows as over it" {
   expect monthly_range(Range { low: 1200, high: 1201 }) == "$1.00 to $1.01"
+}
+
+test "when no one answer is enough, the open facts are still listed" {
+  wide: List<Entry> = [monthly(between(0, 1500))]
+  expect what_to_ask(screened(applicant(wide + wide, [partner(wide)], wide)))
+    == "1 Ann is undecided.\n"
+      + "  Not enough alone: Ann's pay\n".repeat(2)
+      + "  Not enough alone: Pat's pay\n"
+      + "  Not enough alone: pay\n"
+}
+
+test "a name can't add lines or escapes to the report" {
+  case = Case { ..applicant([monthly(between(0, 2000))]), name: "Ann\n\u{1b}[2J" }
+  text = summary([screened(case)])
+  expect not text.contains("\u{1b}") and not text.contains("Ann\n")
 }
