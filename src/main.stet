@@ -1,4 +1,4 @@
-// screen LIMITS APPLICANTS
+// screen LIMITS APPLICANTS [--explain ID]
 //
 // Screens each applicant with the old Python module and with the new rules, and prints both.
 import cli
@@ -12,9 +12,12 @@ import ./report { Screened }
 data Options {
   limits: cli.File,      // the office's monthly limits, as CSV
   applicants: cli.File,  // the applicants, as JSON
+  explain: Text?,        // show the working for one applicant
 }
 
-Options is cli.Cli { limits as "LIMITS", applicants as "APPLICANTS" }
+Options is cli.Cli {
+  limits as "LIMITS", applicants as "APPLICANTS", explain as "--explain ID"
+}
 
 // The ways that a run can fail. Each one holds the message for the user.
 type Failure = bad_input(Text) | read_failed(Text) | write_failed(Text)
@@ -40,8 +43,15 @@ fn screen(limits_csv: Str, applicants_json: Str) -> List<Screened> {
   results
 }
 
+fn explain(results: [Screened], id: Str) -> Text {
+  screened = results.first_where(each => each.case.id == id)
+    else fail Failure.bad_input("no applicant has the id {id}")
+  report.working(screened)
+}
+
 fn run(options: Options) {
-  output = report.summary(screen(read(options.limits), read(options.applicants)))
+  results = screen(read(options.limits), read(options.applicants))
+  output = if options.explain is some(id) { explain(results, id) } else { report.summary(results) }
   io.with_stdout(printer => printer(output)) catch e {
     fail Failure.write_failed("the output is incomplete: {e.text()}")
   }

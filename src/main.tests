@@ -41,3 +41,34 @@ test "a file with no applicants has no changes" with scenarios {
     expect run_command("limits nobody").stdout.contains("Changed for 0 of 0")
   })
 }
+
+test "the working shows each step, and the old screener's figures" with scenarios {
+  working = """
+    A7 Gus Pike, in dollars a month
+      Gus Pike: the applicant
+        wages: $2,500.00
+      Leo Pike: in the household
+      Deductions
+        dependent care: $346.67 to $476.67
+      New: eligible
+        household of 2, $2,023.34 to $2,153.34 against $2,230.00
+      Old: ineligible
+        household of 2, $2,500.00 against $2,230.00
+    """
+  with_samples(() => {
+    expect run_command("limits applicants --explain A7") == CommandResult { stdout: "{working}\n" }
+    expect run_command("limits applicants --explain A4").stdout.contains("total income: unknown")
+    expect run_command("limits applicants --explain A4").stdout.contains("Settles it")
+    expect run_command("limits applicants --explain B1") == refused("no applicant has the id B1")
+  })
+}
+
+// Both salaries are too much for the old screener, whose verdict is all that they can change.
+test "no figure that's printed depends on the opposing party's income" with scenarios {
+  options = each("", " --explain A3")
+  with_samples(() => {
+    write_file("richer", sample_applicants.replace("64000", "99000"))
+    printed = run_command("limits applicants{options}")
+    expect printed.exit_code == 0 and run_command("limits richer{options}") == printed
+  })
+}

@@ -1,7 +1,7 @@
 // Words the results for a caseworker.
 import printf
 import unicode
-import ./case { Case, Entry, Natural }
+import ./case { Case, Entry, Membership, Natural }
 import ./income { Range }
 import ./old_screener { OldResult }
 import ./questions { Fact, Question }
@@ -138,4 +138,54 @@ pub fn summary(results: [Screened]) -> Text {
   }
 
   sections.join("\n")
+}
+
+table standing(membership: Membership) -> Str {
+  :member          => "in the household"
+  :uncertain       => "may be in the household"
+  :opposing_party  => "not counted, as the opposing party"
+  :not_family      => "not counted, as neither family nor a dependent"
+  :lives_elsewhere => "not counted, as living elsewhere for most of the year"
+}
+
+fn entry_lines(entries: [Entry]) -> List<Text> {
+  entries.map(entry => "    {entry.label}: {monthly_range(income.yearly(entry))}")
+}
+
+// The old screener adds in an opposing party's income, so its total isn't shown for such a case.
+fn old_working(screened: Screened) -> Text {
+  if screened.case.people.any(person => person.is_opposing_party) {
+    return "figures withheld, since it doesn't leave out the opposing party"
+  }
+
+  before = screened.before
+  "household of {before.household_size}, {dollars(before.income)} against {dollars(before.limit)}"
+}
+
+// How one applicant's verdict was reached.
+pub fn working(screened: Screened) -> Text {
+  case = screened.case
+  var lines: List<Text> = [
+    "{case.id} {case.name}, in dollars a month",
+    "  {case.name}: the applicant",
+  ]
+  lines.append(entry_lines(case.income))
+  for person in case.people {
+    lines.push("  {person.name}: {standing(person.membership())}")
+    if person.membership() is :member | :uncertain { lines.append(entry_lines(person.income)) }
+  }
+
+  if not case.deductions.is_empty() { lines.push("  Deductions") }
+  lines.append(entry_lines(case.deductions))
+
+  lines.push("  New: {screened.verdict.name}")
+  for comparison in screened.comparisons {
+    against = "{monthly_range(comparison.countable)} against {dollars(comparison.monthly_limit)}"
+    lines.push("    household of {comparison.size}, {against}")
+  }
+
+  lines.push("  Old: {screened.old_verdict().name}")
+  lines.push("    {old_working(screened)}")
+  for question in screened.to_ask { lines.append(question_lines(case, question)) }
+  paragraph(lines)
 }
