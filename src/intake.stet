@@ -103,7 +103,7 @@ fn read_regular(node: Node, label: Str) -> Entry {
 fn read_irregular(node: Node) -> List<Entry> {
   node.deny_unknown_names(["source", "payments", "weeks"])
   source = read_words(node.at("source"))
-  weeks: Weeks = node.at("weeks").int(min: 1)
+  weeks: Weeks = plain_number(node.at("weeks")).int(min: 1)
   payments = node.at("payments").list(min_items: 1, f: payment => read_dollars(payment))
   List.filled_by(payments.size, at => {
     Entry { label: "{source}, payment {at + 1}", amount: payments[at], period: :once_in(weeks) }
@@ -111,10 +111,13 @@ fn read_irregular(node: Node) -> List<Entry> {
 }
 
 fn read_dollars(node: Node) -> Estimate {
-  read_estimate(node, dollars => {
-    if dollars.value() is not :number(_) { fail dollars.error("must be a number of dollars") }
-    dollars.decimal(0, Int.max_value(), places: 2)
-  })
+  read_estimate(node, dollars => plain_number(dollars).decimal(0, Int.max_value(), places: 2))
+}
+
+// json also takes a long number in quotes, and any exponent, but the old screener can't read those.
+fn plain_number(node: Node) -> Node {
+  if node.value() is :number(digits) and not digits.lower_ascii().has('e') { return node }
+  fail node.error("must be a number, with no quotes or exponent")
 }
 
 // Reads a number, nothing at all, or a range with either end or both.

@@ -116,3 +116,10 @@ test "a case needs a name and a list of people" {
   expect read_cases(`[{"id": "1", "name": "Ann"}]`) fails json.Error { path: "[0].people", .. }
   expect refusal(`[{"id": "1", "name": " ", "people": []}]`) == "[0].name: can't be blank"
 }
+
+test "a number that the old screener would crash on is refused" {
+  expect refusal(with_amount("0e99999999999999999999999"))
+    == "[0].income[0].amount: must be a number, with no quotes or exponent"
+  expect refusal(with_income(`{"source": "pay", "payments": [1], "weeks": "9223372036854775807"}`))
+    == "[0].income[0].weeks: must be a number, with no quotes or exponent"
+}

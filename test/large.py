@@ -1,0 +1,27 @@
+#!/usr/bin/env python3
+"""Runs the built program, $PROGRAM, on a large caseload and on a household with many unknowns."""
+import json
+import os
+import shutil
+import subprocess
+from pathlib import Path
+
+samples = Path(__file__).parent.parent / "samples"
+shutil.copy(samples / "limits.csv", ".")
+
+
+def screen(applicants):
+    Path("applicants.json").write_text(json.dumps(applicants))
+    command = [os.environ["PROGRAM"], "limits.csv", "applicants.json"]
+    return subprocess.run(command, check=True, capture_output=True, text=True, timeout=120).stdout
+
+
+invented = json.loads((samples / "applicants.json").read_text())
+caseload = [dict(case, id=f"{case['id']}-{copy}") for copy in range(5000) for case in invented]
+assert "40000 of 50000: 15000 to eligible, 5000 to ineligible, 20000 to undecided" in screen(caseload)
+
+# There are 2^200 ways for this household to turn out, so they can't be tried one by one.
+children = [{"name": f"Child {n}", "relationship": "child", "income": []} for n in range(200)]
+wages = [{"source": "wages", "amount": 2000, "per": "month"}]
+report = screen([{"id": "1", "name": "Ann", "income": wages, "people": children, "deductions": []}])
+assert report.count("eligible if at least 182 a year") == 200
