@@ -1,8 +1,13 @@
 // Adds up entries as ranges. Everything is in cents a year, so regular pay is never rounded.
 import ./case { Entry, Natural, Period }
+import ./truth { entries_allow, in_a_year, true_total }
 
 // With no `high`, there's no telling how large it is. An i128 has room for any amounts' total.
 pub data Range { low: i128, high: i128? }
+
+pub spec fn Range.covers(self, cents: Int) -> Bool {
+  @low <= cents and if @high is some(high) { cents <= high } else { true }
+}
 
 pub fn Range.plus(self, other: Range) -> Range {
   high: i128? = if @high is some(a) and other.high is some(b) { a + b } else { none }
@@ -24,6 +29,8 @@ pub fn Range.less(self, deductions: Range) -> Range {
 
 // An irregular payment is rounded down, in the applicant's favor, by less than a cent a year.
 fn yearly_cents(cents: Natural, period: Period) -> i128 {
+  claim result == in_a_year(cents, period)
+
   match period {
     :regular(frequency) => i128(cents) * frequency.times_a_year
     :once_in(weeks) => i128(cents) * 52 / weeks
@@ -38,7 +45,18 @@ pub fn yearly(entry: Entry) -> Range {
 }
 
 pub fn total(entries: [Entry]) -> Range {
+  claim every real: List<Entry> {
+    if entries_allow(entries, real) { result.covers(true_total(real)) }
+  }
+
   var sum = Range { low: 0, high: 0 }
-  for entry in entries { sum = sum.plus(yearly(entry)) }
+  for at, entry in entries {
+    invariant every real: List<Entry> {
+      if entries_allow(entries, real) { sum.covers(true_total(real[..at])) }
+    }
+
+    sum = sum.plus(yearly(entry))
+  }
+
   sum
 }

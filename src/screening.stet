@@ -2,8 +2,9 @@
 //
 // An uncertain member raises the limit and the income together, so each size that the household
 // could be is compared with its own limit.
-import ./case { Case, Natural }
+import ./case { Case, Natural, Person }
 import ./income { Range }
+import ./truth { could_be, member_count, members_income, qualifies, true_total }
 
 pub type Verdict = eligible | ineligible | undecided
 
@@ -26,9 +27,29 @@ fn with_uncertain_member(incomes: [Range], theirs: Range) -> List<Range> {
   })
 }
 
+spec fn accounts_for(smallest: Int, incomes: [Range], own: Int, others: [Person]) -> Bool {
+  k = 1 + member_count(others) - smallest
+  0 <= k < incomes.size and incomes[k].covers(own + members_income(others))
+}
+
 fn households(case: Case) -> Households {
+  claim result.smallest >= 1 and result.incomes.size >= 1
+  claim result.smallest + result.incomes.size <= case.people.size + 2
+  claim every real: Case {
+    if could_be(case, real) {
+      accounts_for(result.smallest, result.incomes, true_total(real.income), real.people)
+    }
+  }
+
   var smallest: Size = 1, incomes: List<Range> = [income.total(case.income)]
-  for person in case.people {
+  for at, person in case.people {
+    invariant smallest >= 1 and incomes.size >= 1 and smallest + incomes.size <= at + 2
+    invariant every real: Case {
+      if could_be(case, real) {
+        accounts_for(smallest, incomes, true_total(real.income), real.people[..at])
+      }
+    }
+
     match person.membership() {
       :member => {
         theirs = income.total(person.income)
@@ -68,6 +89,13 @@ fn Comparison.is_within(self) -> Bool {
 
 pub fn verdict(case: Case, limits: [Natural]) -> Verdict {
   require limits.size > case.people.size
+
+  // Nobody is turned away who could be within the limit, and nobody is accepted who could be over.
+  claim every real: Case {
+    if could_be(case, real) {
+      if qualifies(real, limits) { result != :ineligible } else { result != :eligible }
+    }
+  }
 
   comparisons = compare(case, limits)
   if comparisons.all(comparison => comparison.is_within()) { return :eligible }

@@ -1,0 +1,67 @@
+// The terms that the claims use. They restate the rules for a case in which everything is known,
+// and call none of the code that they judge.
+//
+// A `truth` is one way that a case could turn out. It's a Case too, and each of its estimates
+// stands for the number at its low end.
+import ./case { Case, Entry, Estimate, Natural, Period, Person }
+
+pub spec fn allows(known: Estimate, value: Int) -> Bool {
+  known.low <= value and if known.high is some(high) { value <= high } else { true }
+}
+
+pub spec fn entries_allow(known: [Entry], truth: [Entry]) -> Bool {
+  known.size == truth.size and every i in 0..known.size {
+    known[i].period == truth[i].period and allows(known[i].amount, truth[i].amount.low)
+  }
+}
+
+pub spec fn person_allows(known: Person, truth: Person) -> Bool {
+  known.relationship == truth.relationship
+    and known.is_opposing_party == truth.is_opposing_party
+    and allows(known.nights, truth.nights.low)
+    and entries_allow(known.income, truth.income)
+}
+
+pub spec fn people_allow(known: [Person], truth: [Person]) -> Bool {
+  known.size == truth.size and every i in 0..known.size { person_allows(known[i], truth[i]) }
+}
+
+pub spec fn could_be(known: Case, truth: Case) -> Bool {
+  entries_allow(known.income, truth.income)
+    and people_allow(known.people, truth.people)
+    and entries_allow(known.deductions, truth.deductions)
+}
+
+pub spec fn in_a_year(cents: Int, period: Period) -> Int {
+  match period {
+    :regular(:week) => cents * 52
+    :regular(:two_weeks) => cents * 26
+    :regular(:half_month) => cents * 24
+    :regular(:month) => cents * 12
+    :regular(:year) => cents
+    :once_in(weeks) => cents * 52 / weeks
+  }
+}
+
+pub spec fn true_total(truth: [Entry]) -> Int {
+  truth.sum(entry => in_a_year(entry.amount.low, entry.period))
+}
+
+pub spec fn is_member(truth: Person) -> Bool {
+  not truth.is_opposing_party and truth.relationship != :other and truth.nights.low >= 182
+}
+
+pub spec fn member_count(truth: [Person]) -> Int { truth.count(person => is_member(person)) }
+
+pub spec fn members_income(truth: [Person]) -> Int {
+  truth.sum(person => if is_member(person) { true_total(person.income) } else { 0 })
+}
+
+pub spec fn countable_income(truth: Case) -> Int {
+  max(true_total(truth.income) + members_income(truth.people) - true_total(truth.deductions), 0)
+}
+
+pub spec fn qualifies(truth: Case, monthly_limits: [Natural]) -> Bool {
+  monthly_limits.get(member_count(truth.people)) is some(limit)
+    and countable_income(truth) <= limit * 12
+}
