@@ -1,6 +1,6 @@
 // Adds up entries as ranges. Everything is in cents a year, so regular pay is never rounded.
 import ./case { Entry, Natural, Period }
-import ./truth { entries_allow, in_a_year, true_total }
+import ./truth { are_exact, entries_allow, has_missing, in_a_year, true_total }
 
 // With no `high`, there's no telling how large it is. An i128 has room for any amounts' total.
 pub data Range { low: i128, high: i128? }
@@ -48,6 +48,9 @@ pub fn total(entries: [Entry]) -> Range {
   claim every real: List<Entry> {
     if entries_allow(entries, real) { result.covers(true_total(real)) }
   }
+
+  claim (result.high is none) == has_missing(entries)
+  claim if are_exact(entries) { result.high == result.low }
 
   var sum = Range { low: 0, high: 0 }
   for at, entry in entries {

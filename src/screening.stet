@@ -2,73 +2,37 @@
 //
 // An uncertain member raises the limit and the income together, so each size that the household
 // could be is compared with its own limit.
-import ./case { Case, Natural, Person }
+import ./case { Case, Natural }
+import ./household
 import ./income { Range }
-import ./truth { could_be, member_count, members_income, qualifies, true_total }
+import ./truth {
+  are_exact, could_be, countable_income, is_fully_known, lacks_income, member_count, qualifies,
+}
 
 pub type Verdict = eligible | ineligible | undecided
 
-// `incomes[k]` covers the household's yearly income if it has `smallest + k` people.
-data Households { smallest: Size, incomes: List<Range> }
-
 // One size that the household could be, with its yearly countable income and its monthly limit.
 pub data Comparison { size: Size, countable: Range, monthly_limit: Natural }
-
-// Each size is reached with the uncertain person, from the size below, or else without them.
-fn with_uncertain_member(incomes: [Range], theirs: Range) -> List<Range> {
-  List.filled_by(incomes.size + 1, k => {
-    if k == 0 {
-      incomes[0]
-    } else if k == incomes.size {
-      incomes[k - 1].plus(theirs)
-    } else {
-      incomes[k].or_else(incomes[k - 1].plus(theirs))
-    }
-  })
-}
-
-spec fn accounts_for(smallest: Int, incomes: [Range], own: Int, others: [Person]) -> Bool {
-  k = 1 + member_count(others) - smallest
-  0 <= k < incomes.size and incomes[k].covers(own + members_income(others))
-}
-
-fn households(case: Case) -> Households {
-  claim result.smallest >= 1 and result.incomes.size >= 1
-  claim result.smallest + result.incomes.size <= case.people.size + 2
-  claim every real: Case {
-    if could_be(case, real) {
-      accounts_for(result.smallest, result.incomes, true_total(real.income), real.people)
-    }
-  }
-
-  var smallest: Size = 1, incomes: List<Range> = [income.total(case.income)]
-  for at, person in case.people {
-    invariant smallest >= 1 and incomes.size >= 1 and smallest + incomes.size <= at + 2
-    invariant every real: Case {
-      if could_be(case, real) {
-        accounts_for(smallest, incomes, true_total(real.income), real.people[..at])
-      }
-    }
-
-    match person.membership() {
-      :member => {
-        theirs = income.total(person.income)
-        smallest += 1
-        incomes = incomes.map(range => range.plus(theirs))
-      }
-      :uncertain => incomes = with_uncertain_member(incomes, income.total(person.income))
-      :opposing_party | :not_family | :lives_elsewhere => {}
-    }
-  }
-
-  Households { smallest, incomes }
-}
 
 // `limits[n]` is the monthly limit for the applicant and n other people.
 pub fn compare(case: Case, limits: [Natural]) -> List<Comparison> {
   require limits.size > case.people.size
 
-  possible = households(case)
+  // The true size has a row, with that size's limit and a range that holds the true income.
+  claim every real: Case {
+    if could_be(case, real) {
+      any row in result {
+        row.size == 1 + member_count(real.people)
+          and row.monthly_limit == limits[member_count(real.people)]
+          and row.countable.covers(countable_income(real))
+      }
+    }
+  }
+
+  possible = household.possibilities(
+    income.total(case.income),
+    case.people.map(person => household.share_of(person)),
+  )
   deductions = income.total(case.deductions)
   List.filled_by(possible.incomes.size, k => {
     size = possible.smallest + k
@@ -97,7 +61,27 @@ pub fn verdict(case: Case, limits: [Natural]) -> Verdict {
     }
   }
 
+  // Missing income is never taken as zero, or as any other amount that would pass.
+  claim if lacks_income(case.income, case.people) { result != :eligible }
+
+  // Someone who has answered everything gets a decision.
+  claim if is_fully_known(case.income, case.people) and are_exact(case.deductions) {
+    result != :undecided
+  }
+
   comparisons = compare(case, limits)
   if comparisons.all(comparison => comparison.is_within()) { return :eligible }
   if comparisons.all(comparison => comparison.is_over()) { :ineligible } else { :undecided }
+}
+
+// The opposing party's income changes no figure and no verdict, whatever it is, and known or not.
+pub proof fn opposing_income_is_ignored(a: Case, b: Case, limits: [Natural]) {
+  require limits.size > a.people.size and a.people.size == b.people.size
+  require a.income == b.income and a.deductions == b.deductions
+  require every i in 0..a.people.size {
+    a.people[i] == b.people[i] or (a.people[i].is_opposing_party and b.people[i].is_opposing_party)
+  }
+
+  claim compare(a, limits) == compare(b, limits)
+  claim verdict(a, limits) == verdict(b, limits)
 }

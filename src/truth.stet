@@ -65,3 +65,33 @@ pub spec fn qualifies(truth: Case, monthly_limits: [Natural]) -> Bool {
   monthly_limits.get(member_count(truth.people)) is some(limit)
     and countable_income(truth) <= limit * 12
 }
+
+pub spec fn has_missing(known: [Entry]) -> Bool {
+  any entry in known { entry.amount.high is none }
+}
+
+pub spec fn might_be_member(known: Person) -> Bool {
+  not known.is_opposing_party
+    and known.relationship != :other
+    and allows_at_least(known.nights, 182)
+}
+
+spec fn allows_at_least(known: Estimate, value: Int) -> Bool {
+  if known.high is some(high) { high >= value } else { true }
+}
+
+pub spec fn lacks_income(own: [Entry], others: [Person]) -> Bool {
+  has_missing(own)
+    or any person in others { might_be_member(person) and has_missing(person.income) }
+}
+
+pub spec fn are_exact(known: [Entry]) -> Bool {
+  every entry in known { entry.amount.high == entry.amount.low }
+}
+
+// Nothing has to be known about someone who can't be a member.
+pub spec fn is_fully_known(own: [Entry], others: [Person]) -> Bool {
+  are_exact(own) and every person in others {
+    if might_be_member(person) { is_member(person) and are_exact(person.income) }
+  }
+}
