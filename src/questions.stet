@@ -4,6 +4,7 @@
 // of the rules here.
 import ./case { Case, Entry, Estimate, Natural }
 import ./screening { Verdict }
+import ./truth { allows, could_be, qualifies }
 
 // Where an estimate is in a Case. `person` is a position in its people, and `at` in a list of
 // entries.
@@ -30,6 +31,44 @@ pub fn Question.power(self) -> Power {
   if @if_low is none and @if_high is none { :not_alone } else { :may_settle }
 }
 
+spec fn amount_is_in(entries: [Entry], at: Int, answers: Estimate) -> Bool {
+  entries.get(at) is some(entry) and allows(answers, entry.amount.low)
+}
+
+// Whether a case that turns out as `real` has one of these answers for the fact.
+pub spec fn answer_is_in(real: Case, fact: Fact, answers: Estimate) -> Bool {
+  match fact {
+    :own_income(at) => amount_is_in(real.income, at, answers)
+    :nights(person) => real.people.get(person) is some(other) and allows(answers, other.nights.low)
+    :their_income(person, at) =>
+      real.people.get(person) is some(other) and amount_is_in(other.income, at, answers)
+    :deduction(at) => amount_is_in(real.deductions, at, answers)
+  }
+}
+
+// If the true answer is one that's named, the verdict that's named is the true one.
+pub spec fn is_borne_out(promise: Outcome?, fact: Fact, real: Case, limits: [Natural]) -> Bool {
+  if promise is some(outcome) and answer_is_in(real, fact, outcome.answers) {
+    outcome.verdict == if qualifies(real, limits) { :eligible } else { :ineligible }
+  } else {
+    true
+  }
+}
+
+pub spec fn is_named(promise: Outcome?, fact: Fact, real: Case) -> Bool {
+  promise is some(outcome) and answer_is_in(real, fact, outcome.answers)
+}
+
+pub spec fn Question.is_right_for(self, real: Case, limits: [Natural]) -> Bool {
+  is_borne_out(@if_low, @fact, real, limits)
+    and is_borne_out(@if_high, @fact, real, limits)
+    and if @power() == :settles {
+      is_named(@if_low, @fact, real) or is_named(@if_high, @fact, real)
+    } else {
+      true
+    }
+}
+
 fn estimate_of(case: Case, fact: Fact) -> Estimate {
   match fact {
     :own_income(at) => case.income[at].amount
@@ -40,6 +79,10 @@ fn estimate_of(case: Case, fact: Fact) -> Estimate {
 }
 
 pub fn answered(take case: Case, fact: Fact, answer: Estimate) -> Case {
+  claim every real: Case {
+    if could_be(old case, real) and answer_is_in(real, fact, answer) { could_be(result, real) }
+  }
+
   match fact {
     :own_income(at) => case.income[at].amount = answer
     :nights(person) => case.people[person].nights = answer
@@ -78,6 +121,11 @@ fn open_facts(case: Case) -> List<Fact> {
 }
 
 fn outcome_of(case: Case, limits: [Natural], fact: Fact, answers: Estimate) -> Outcome? {
+  claim if result is some(outcome) { outcome.answers == answers }
+  claim every real: Case {
+    if could_be(case, real) { is_borne_out(result, fact, real, limits) }
+  }
+
   verdict = screening.verdict(answered(case, fact, answers), limits)
   if verdict == :undecided { none } else { Outcome { answers, verdict } }
 }
@@ -92,15 +140,29 @@ fn part_of(open: Estimate, end: End, cut: Natural) -> Estimate {
   }
 }
 
+spec fn reaches(answers: Estimate, open: Estimate, end: End) -> Bool {
+  if end == :lowest { answers.low == open.low } else { answers.high == open.high }
+}
+
 // Finds the longest run of answers, from one end of the fact's range, that settles the case. A
 // shorter run always settles it too, and the whole range doesn't, so this is a binary search.
 fn widest_outcome(case: Case, limits: [Natural], fact: Fact, end: End) -> Outcome? {
+  claim if result is some(outcome) { reaches(outcome.answers, estimate_of(case, fact), end) }
+  claim every real: Case {
+    if could_be(case, real) { is_borne_out(result, fact, real, limits) }
+  }
+
   open = estimate_of(case, fact)
   top: Natural = open.high else Int.max_value()
   var settled: Natural = if end == :lowest { open.low } else { top }
   var unsettled: Natural = if end == :lowest { top } else { open.low }
   var widest = try outcome_of(case, limits, fact, part_of(open, end, settled))
   while (unsettled - settled).abs() > 1 {
+    invariant reaches(widest.answers, open, end)
+    invariant every real: Case {
+      if could_be(case, real) { is_borne_out(widest, fact, real, limits) }
+    }
+
     cut: Natural = settled + (unsettled - settled) / 2
     if outcome_of(case, limits, fact, part_of(open, end, cut)) is some(outcome) {
       settled = cut
@@ -114,6 +176,10 @@ fn widest_outcome(case: Case, limits: [Natural], fact: Fact, end: End) -> Outcom
 }
 
 fn question_about(case: Case, limits: [Natural], fact: Fact) -> Question {
+  claim every real: Case {
+    if could_be(case, real) { result.is_right_for(real, limits) }
+  }
+
   Question {
     fact,
     if_low: widest_outcome(case, limits, fact, :lowest),
@@ -123,6 +189,14 @@ fn question_about(case: Case, limits: [Natural], fact: Fact) -> Question {
 
 // Returns a question for each open fact, the most useful first, or none for a case that's decided.
 pub fn to_settle(case: Case, limits: [Natural]) -> List<Question> {
+  // Each answer gives the verdict that's promised, and a question that settles leaves no answer
+  // out.
+  claim every question in result {
+    every real: Case {
+      if could_be(case, real) { question.is_right_for(real, limits) }
+    }
+  }
+
   if screening.verdict(case, limits) != :undecided { return [] }
 
   questions = open_facts(case).map(fact => question_about(case, limits, fact))
