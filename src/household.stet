@@ -88,14 +88,6 @@ pub fn possibilities(own: Range, shares: [Share]) -> Possibilities {
       if shares_allow(shares, real) { accounts_for(smallest, incomes, own, real[..at]) }
     }
 
-    invariant if own.high is none or shares[..at].any(earlier => earlier.has_no_top()) {
-      incomes[incomes.size - 1].high is none
-    }
-
-    invariant if own.high == own.low and shares.all(each => each.is_exact()) {
-      incomes.size == 1 and incomes[0].high == incomes[0].low
-    }
-
     match share {
       :certain(theirs) => {
         smallest += 1

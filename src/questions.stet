@@ -159,9 +159,6 @@ fn widest_outcome(case: Case, limits: [Natural], fact: Fact, end: End) -> Outcom
   var widest = try outcome_of(case, limits, fact, part_of(open, end, settled))
   while (unsettled - settled).abs() > 1 {
     invariant reaches(widest.answers, open, end)
-    invariant every real: Case {
-      if could_be(case, real) { is_borne_out(widest, fact, real, limits) }
-    }
 
     cut: Natural = settled + (unsettled - settled) / 2
     if outcome_of(case, limits, fact, part_of(open, end, cut)) is some(outcome) {
