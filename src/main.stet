@@ -36,6 +36,7 @@ fn screen(limits_csv: Str, applicants_json: Str) -> List<Screened> {
     fail Failure.bad_input("limits: {e.message}")
   }
 
+  if limits.size != most_people + 1 { panic("the old screener gives a limit for each size") }
   if old_results.size != cases.size { panic("the old screener answers for each applicant") }
 
   var results = List<Screened>()

@@ -11,7 +11,6 @@ pub data BadLimits { message: Text }
 pub port OldScreener {
   // Returns the monthly limits, in cents, for households of 1 to `largest` people, in that order.
   monthly_limits(limits_csv: Str, largest: Size) readonly -> List<Natural> fails BadLimits
-    guarded claim if succeeds { result.size == largest }
 
   // Returns a result for each applicant, in order. The caller has checked the applicants' format.
   screen_all(limits_csv: Str, applicants_json: Str) readonly -> List<OldResult> fails BadLimits
