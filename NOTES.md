@@ -13,6 +13,9 @@ SPEC.md gives no policy, so these were decided here. An office should confirm ea
 4. **Which costs are deducted?** Child support paid, dependent care, medical costs and work
    expenses, in full.
 5. **Is irregular pay averaged?** Yes, over the weeks that the caseworker looked at.
+6. **Which is "the limit" when the household's size is uncertain?** Each size's own. An applicant is
+   ineligible if the lowest income at every size is over that size's limit, even where the smaller
+   household's income would fit under the larger one's limit.
 
 ## Rules that must always hold
 1. Income that nobody has told us is never taken as zero: I'm not called eligible while the income
@@ -24,3 +27,22 @@ SPEC.md gives no policy, so these were decided here. An office should confirm ea
 5. I'm left undecided only if the open facts could really go either way.
 6. If the report says that an answer would settle my case, it does.
 7. The limit and the old verdict are the ones that the office's old screener gives.
+
+## Other rules
+- A mistake anywhere in either file stops the run, and nobody is screened. The message gives its
+  place, counting JSON items from 0.
+- A field with an unknown name is refused, and so is an `opposing_party` that isn't true or false.
+- Ids are unique, and so are the names within a case, ignoring capitals. Otherwise the opposing party
+  could be listed twice and counted once.
+- Amounts are whole cents, not negative, with no quotes or exponent. Nights are 0 to 366. Irregular
+  income needs at least one payment.
+- Deductions belong to the household as a whole, and can't take its income below zero. While they're
+  unknown, nobody is ineligible.
+- Money that the applicant receives from the opposing party, such as support, is the applicant's own
+  income if it's listed there.
+- Each irregular payment's yearly share is rounded down to a cent. Nothing else is rounded for a
+  verdict. Monthly figures are printed rounded up, so one looks over the limit just when it is.
+- Nothing is asked about someone who can't be in the household.
+- Undecided counts as a changed outcome, since the old screener always decides.
+- The old screener takes a range as its middle, or its only end, and leaves out only a person with
+  exactly 0 nights. It keeps monthly pay as it is, divides yearly pay by 12, and deducts nothing.
