@@ -32,8 +32,10 @@ SPEC.md gives no policy, so these were decided here. An office should confirm ea
 - A mistake anywhere in either file stops the run, and nobody is screened. The message gives its
   place, counting JSON items from 0.
 - A field with an unknown name is refused, and so is an `opposing_party` that isn't true or false.
-- Ids are unique, and so are the names within a case, ignoring capitals. Otherwise the opposing party
-  could be listed twice and counted once.
+- Ids are unique, exactly as typed. So are the names within a case, ignoring capitals, the kind and
+  number of spaces, characters that don't show, and the style of a letter, an apostrophe or a dash.
+  Otherwise the opposing party could be listed twice and counted once. A name that's spelled another
+  way, such as "R. Vale" for "Rex Vale", is taken as another person.
 - Amounts are whole cents, not negative, with no quotes or exponent. Nights are 0 to 366. Irregular
   income needs at least one payment.
 - Deductions belong to the household as a whole, and can't take its income below zero. While they're

@@ -27,16 +27,31 @@ pub fn read_cases(source: [u8]) -> List<Case> {
   cases
 }
 
+// Two names have the same key if a caseworker would read them as one: they differ only in capitals,
+// in spacing, in characters that don't show, or in the style of a letter, an apostrophe or a dash.
+fn name_key(name: Str) -> Text {
+  var plain = ""
+  for c in unicode.nfkd(name).chars {
+    match c {
+      '\u{2018}' | '\u{2019}' | '\u{2bc}' => plain.push('\'')
+      '\u{2010}'..='\u{2015}' | '\u{2212}' => plain.push('-')
+      else => if not unicode.is_default_ignorable(c) { plain.push_char(c) }
+    }
+  }
+
+  unicode.name_key(unicode.words(plain).join(" "))
+}
+
 fn read_case(node: Node) -> Case {
   node.deny_unknown_names(["id", "name", "income", "people", "deductions"])
   id = read_words(node.at("id"))
   name = read_words(node.at("name"))
 
   // Someone who's listed twice could be the opposing party once, and still be counted.
-  var people = List<Person>(), names = Set.of([unicode.name_key(name)])
+  var people = List<Person>(), names = Set.of([name_key(name)])
   for listed in node.at("people").items() {
     person = read_person(listed)
-    if not names.add(unicode.name_key(person.name)) {
+    if not names.add(name_key(person.name)) {
       fail listed.at("name").error("is already listed in this case")
     }
 

@@ -94,6 +94,34 @@ test "nobody is listed twice" {
   expect refusal("[{one}, {one}]") == "[1].id: is another applicant's too"
 }
 
+fn with_names(opponent: Str, other: Str) -> Text {
+  first = json.object().text("name", opponent).text("relationship", "partner")
+  second = json.object().text("name", other).text("relationship", "partner")
+  file_with(`"people": [` + "{first.bool("opposing_party", true).finish()}, {second.finish()}]")
+}
+
+test "the opposing party can't be listed again under a name that reads the same" {
+  (opponent, again) = each(
+    ("Rex Vale", "Rex  Vale"),
+    ("Rex Vale", "Rex\u{a0}Vale"),
+    ("Rex Vale", "rex\t\u{3000}VALE\u{202f}"),
+    ("Rex Vale", "\u{feff} Rex \u{200b} Va\u{ad}le\u{200e}"),
+    ("Rex Vale", "\u{ff32}ex Vale"),
+    ("Ren\u{e9} Vale", "Rene\u{200d}\u{301} Vale"),
+    ("Rex O'Vale", "Rex O\u{2019}Vale"),
+    ("Rex Vale-Lee", "Rex Vale\u{2011}Lee"),
+  )
+  expect refusal(with_names(opponent, again))
+    == "[0].people[1].name: is already listed in this case"
+  expect refusal(with_names(again, opponent))
+    == "[0].people[1].name: is already listed in this case"
+}
+
+test "names that read differently are different people" {
+  (one, other) = each(("Rex Vale", "Rex Vale Jr"), ("Li Na", "Lina"), ("Rene", "Ren\u{e9}"))
+  expect refusal(with_names(one, other)) == "accepted"
+}
+
 test "an amount that can't be money is refused" {
   amount = each("-1", "1.005", `"12"`, `""`, "false", "1e30", `{"low": 2, "high": 1}`, `{"min": 1}`)
   expect read_cases(with_amount(amount)) fails json.Error { .. }
