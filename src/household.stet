@@ -1,7 +1,7 @@
 // Works out each size that a household could be, and its income at that size.
 import ./case { Person }
 import ./income { Range }
-import ./truth { is_member, member_count, members_income, person_allows, true_total }
+import ./truth { TruePerson, is_member, member_count, members_income, person_allows, true_total }
 
 // What one person adds to the household, with their yearly income.
 pub type Share = certain(Range) | possible(Range) | nothing
@@ -9,7 +9,7 @@ pub type Share = certain(Range) | possible(Range) | nothing
 // `incomes[k]` covers the household's yearly income if it has `smallest + k` people.
 pub data Possibilities { smallest: Size, incomes: List<Range> }
 
-pub spec fn Share.allows(self, real: Person) -> Bool {
+pub spec fn Share.allows(self, real: TruePerson) -> Bool {
   match self {
     :certain(range) => is_member(real) and range.covers(true_total(real.income))
     :possible(range) => range.covers(true_total(real.income))
@@ -26,7 +26,7 @@ pub spec fn Share.is_exact(self) -> Bool {
 }
 
 pub fn share_of(person: Person) -> Share {
-  claim every real: Person {
+  claim every real: TruePerson {
     if person_allows(person, real) { result.allows(real) }
   }
 
@@ -50,11 +50,11 @@ fn with_possible_member(incomes: [Range], theirs: Range) -> List<Range> {
   })
 }
 
-pub spec fn shares_allow(shares: [Share], real: [Person]) -> Bool {
+pub spec fn shares_allow(shares: [Share], real: [TruePerson]) -> Bool {
   shares.size == real.size and every i in 0..shares.size { shares[i].allows(real[i]) }
 }
 
-pub spec fn accounts_for(smallest: Int, incomes: [Range], own: Range, real: [Person]) -> Bool {
+pub spec fn accounts_for(smallest: Int, incomes: [Range], own: Range, real: [TruePerson]) -> Bool {
   k = 1 + member_count(real) - smallest
   0 <= k < incomes.size
     and incomes[k].low <= own.low + members_income(real)
@@ -69,7 +69,7 @@ pub spec fn accounts_for(smallest: Int, incomes: [Range], own: Range, real: [Per
 pub fn possibilities(own: Range, shares: [Share]) -> Possibilities {
   claim result.smallest >= 1 and result.incomes.size >= 1
   claim result.smallest + result.incomes.size <= shares.size + 2
-  claim every real: List<Person> {
+  claim every real: List<TruePerson> {
     if shares_allow(shares, real) { accounts_for(result.smallest, result.incomes, own, real) }
   }
 
@@ -84,7 +84,7 @@ pub fn possibilities(own: Range, shares: [Share]) -> Possibilities {
   var smallest: Size = 1, incomes: List<Range> = [own]
   for at, share in shares {
     invariant smallest >= 1 and incomes.size >= 1 and smallest + incomes.size <= at + 2
-    invariant every real: List<Person> {
+    invariant every real: List<TruePerson> {
       if shares_allow(shares, real) { accounts_for(smallest, incomes, own, real[..at]) }
     }
 

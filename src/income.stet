@@ -1,6 +1,6 @@
 // Adds up entries as ranges. Everything is in cents a year, so regular pay is never rounded.
 import ./case { Entry, Natural, Period }
-import ./truth { are_exact, entries_allow, has_missing, in_a_year, true_total }
+import ./truth { TrueEntry, are_exact, entries_allow, has_missing, in_a_year, true_total }
 
 // With no `high`, there's no telling how large it is. An i128 has room for any amounts' total.
 pub data Range { low: i128, high: i128? }
@@ -45,7 +45,7 @@ pub fn yearly(entry: Entry) -> Range {
 }
 
 pub fn total(entries: [Entry]) -> Range {
-  claim every real: List<Entry> {
+  claim every real: List<TrueEntry> {
     if entries_allow(entries, real) { result.covers(true_total(real)) }
   }
 
@@ -54,7 +54,7 @@ pub fn total(entries: [Entry]) -> Range {
 
   var sum = Range { low: 0, high: 0 }
   for at, entry in entries {
-    invariant every real: List<Entry> {
+    invariant every real: List<TrueEntry> {
       if entries_allow(entries, real) { sum.covers(true_total(real[..at])) }
     }
 

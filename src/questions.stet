@@ -4,7 +4,7 @@
 // of the rules here.
 import ./case { Case, Entry, Estimate, Natural }
 import ./screening { Verdict }
-import ./truth { allows, could_be, qualifies }
+import ./truth { TrueEntry, Truth, allows, could_be, qualifies }
 
 // Where an estimate is in a Case. `person` is a position in its people, and `at` in a list of
 // entries.
@@ -31,15 +31,15 @@ pub fn Question.power(self) -> Power {
   if @if_low is none and @if_high is none { :not_alone } else { :may_settle }
 }
 
-spec fn amount_is_in(entries: [Entry], at: Int, answers: Estimate) -> Bool {
-  entries.get(at) is some(entry) and allows(answers, entry.amount.low)
+spec fn amount_is_in(entries: [TrueEntry], at: Int, answers: Estimate) -> Bool {
+  entries.get(at) is some(entry) and allows(answers, entry.cents)
 }
 
 // Whether a case that turns out as `real` has one of these answers for the fact.
-pub spec fn answer_is_in(real: Case, fact: Fact, answers: Estimate) -> Bool {
+pub spec fn answer_is_in(real: Truth, fact: Fact, answers: Estimate) -> Bool {
   match fact {
     :own_income(at) => amount_is_in(real.income, at, answers)
-    :nights(person) => real.people.get(person) is some(other) and allows(answers, other.nights.low)
+    :nights(person) => real.people.get(person) is some(other) and allows(answers, other.nights)
     :their_income(person, at) =>
       real.people.get(person) is some(other) and amount_is_in(other.income, at, answers)
     :deduction(at) => amount_is_in(real.deductions, at, answers)
@@ -47,7 +47,7 @@ pub spec fn answer_is_in(real: Case, fact: Fact, answers: Estimate) -> Bool {
 }
 
 // If the true answer is one that's named, the verdict that's named is the true one.
-pub spec fn is_borne_out(promise: Outcome?, fact: Fact, real: Case, limits: [Natural]) -> Bool {
+pub spec fn is_borne_out(promise: Outcome?, fact: Fact, real: Truth, limits: [Natural]) -> Bool {
   if promise is some(outcome) and answer_is_in(real, fact, outcome.answers) {
     outcome.verdict == if qualifies(real, limits) { :eligible } else { :ineligible }
   } else {
@@ -55,11 +55,11 @@ pub spec fn is_borne_out(promise: Outcome?, fact: Fact, real: Case, limits: [Nat
   }
 }
 
-pub spec fn is_named(promise: Outcome?, fact: Fact, real: Case) -> Bool {
+pub spec fn is_named(promise: Outcome?, fact: Fact, real: Truth) -> Bool {
   promise is some(outcome) and answer_is_in(real, fact, outcome.answers)
 }
 
-pub spec fn Question.is_right_for(self, real: Case, limits: [Natural]) -> Bool {
+pub spec fn Question.is_right_for(self, real: Truth, limits: [Natural]) -> Bool {
   is_borne_out(@if_low, @fact, real, limits)
     and is_borne_out(@if_high, @fact, real, limits)
     and if @power() == :settles {
@@ -79,7 +79,7 @@ fn estimate_of(case: Case, fact: Fact) -> Estimate {
 }
 
 pub fn answered(take case: Case, fact: Fact, answer: Estimate) -> Case {
-  claim every real: Case {
+  claim every real: Truth {
     if could_be(old case, real) and answer_is_in(real, fact, answer) { could_be(result, real) }
   }
 
@@ -122,7 +122,7 @@ fn open_facts(case: Case) -> List<Fact> {
 
 fn outcome_of(case: Case, limits: [Natural], fact: Fact, answers: Estimate) -> Outcome? {
   claim if result is some(outcome) { outcome.answers == answers }
-  claim every real: Case {
+  claim every real: Truth {
     if could_be(case, real) { is_borne_out(result, fact, real, limits) }
   }
 
@@ -148,7 +148,7 @@ spec fn reaches(answers: Estimate, open: Estimate, end: End) -> Bool {
 // shorter run always settles it too, and the whole range doesn't, so this is a binary search.
 fn widest_outcome(case: Case, limits: [Natural], fact: Fact, end: End) -> Outcome? {
   claim if result is some(outcome) { reaches(outcome.answers, estimate_of(case, fact), end) }
-  claim every real: Case {
+  claim every real: Truth {
     if could_be(case, real) { is_borne_out(result, fact, real, limits) }
   }
 
@@ -173,7 +173,7 @@ fn widest_outcome(case: Case, limits: [Natural], fact: Fact, end: End) -> Outcom
 }
 
 fn question_about(case: Case, limits: [Natural], fact: Fact) -> Question {
-  claim every real: Case {
+  claim every real: Truth {
     if could_be(case, real) { result.is_right_for(real, limits) }
   }
 
@@ -189,7 +189,7 @@ pub fn to_settle(case: Case, limits: [Natural]) -> List<Question> {
   // Each answer gives the verdict that's promised, and a question that settles leaves no answer
   // out.
   claim every question in result {
-    every real: Case {
+    every real: Truth {
       if could_be(case, real) { question.is_right_for(real, limits) }
     }
   }

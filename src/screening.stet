@@ -6,7 +6,8 @@ import ./case { Case, Natural }
 import ./household
 import ./income { Range }
 import ./truth {
-  are_exact, could_be, countable_income, is_fully_known, lacks_income, member_count, qualifies,
+  Truth, are_exact, could_be, countable_income, is_fully_known, lacks_income, member_count,
+  qualifies,
 }
 
 pub type Verdict = eligible | ineligible | undecided
@@ -19,7 +20,7 @@ pub fn compare(case: Case, limits: [Natural]) -> List<Comparison> {
   require limits.size > case.people.size
 
   // The true size has a row, with that size's limit and a range that holds the true income.
-  claim every real: Case {
+  claim every real: Truth {
     if could_be(case, real) {
       any row in result {
         row.size == 1 + member_count(real.people)
@@ -55,7 +56,7 @@ pub fn verdict(case: Case, limits: [Natural]) -> Verdict {
   require limits.size > case.people.size
 
   // Nobody is turned away who could be within the limit, and nobody is accepted who could be over.
-  claim every real: Case {
+  claim every real: Truth {
     if could_be(case, real) {
       if qualifies(real, limits) { result != :ineligible } else { result != :eligible }
     }

@@ -1,32 +1,45 @@
 // The terms that the claims use. They restate the rules for a case in which everything is known,
 // and call none of the code that they judge.
-//
-// A `truth` is one way that a case could turn out. It's a Case too, and each of its estimates
-// stands for the number at its low end.
-import ./case { Case, Entry, Estimate, Natural, Period, Person }
+import ./case { Case, Entry, Estimate, Natural, Period, Person, Relationship }
+
+// One way that a case could turn out. Its numbers have no limit, since a missing amount has none.
+pub spec data Truth {
+  income: List<TrueEntry>,
+  people: List<TruePerson>,
+  deductions: List<TrueEntry>,
+}
+
+pub spec data TrueEntry { cents: Int, period: Period }
+
+pub spec data TruePerson {
+  relationship: Relationship,
+  is_opposing_party: Bool,
+  nights: Int,
+  income: List<TrueEntry>,
+}
 
 pub spec fn allows(known: Estimate, value: Int) -> Bool {
   known.low <= value and if known.high is some(high) { value <= high } else { true }
 }
 
-pub spec fn entries_allow(known: [Entry], truth: [Entry]) -> Bool {
+pub spec fn entries_allow(known: [Entry], truth: [TrueEntry]) -> Bool {
   known.size == truth.size and every i in 0..known.size {
-    known[i].period == truth[i].period and allows(known[i].amount, truth[i].amount.low)
+    known[i].period == truth[i].period and allows(known[i].amount, truth[i].cents)
   }
 }
 
-pub spec fn person_allows(known: Person, truth: Person) -> Bool {
+pub spec fn person_allows(known: Person, truth: TruePerson) -> Bool {
   known.relationship == truth.relationship
     and known.is_opposing_party == truth.is_opposing_party
-    and allows(known.nights, truth.nights.low)
+    and allows(known.nights, truth.nights)
     and entries_allow(known.income, truth.income)
 }
 
-pub spec fn people_allow(known: [Person], truth: [Person]) -> Bool {
+pub spec fn people_allow(known: [Person], truth: [TruePerson]) -> Bool {
   known.size == truth.size and every i in 0..known.size { person_allows(known[i], truth[i]) }
 }
 
-pub spec fn could_be(known: Case, truth: Case) -> Bool {
+pub spec fn could_be(known: Case, truth: Truth) -> Bool {
   entries_allow(known.income, truth.income)
     and people_allow(known.people, truth.people)
     and entries_allow(known.deductions, truth.deductions)
@@ -43,25 +56,25 @@ pub spec fn in_a_year(cents: Int, period: Period) -> Int {
   }
 }
 
-pub spec fn true_total(truth: [Entry]) -> Int {
-  truth.sum(entry => in_a_year(entry.amount.low, entry.period))
+pub spec fn true_total(truth: [TrueEntry]) -> Int {
+  truth.sum(entry => in_a_year(entry.cents, entry.period))
 }
 
-pub spec fn is_member(truth: Person) -> Bool {
-  not truth.is_opposing_party and truth.relationship != :other and truth.nights.low >= 182
+pub spec fn is_member(truth: TruePerson) -> Bool {
+  not truth.is_opposing_party and truth.relationship != :other and truth.nights >= 182
 }
 
-pub spec fn member_count(truth: [Person]) -> Int { truth.count(person => is_member(person)) }
+pub spec fn member_count(truth: [TruePerson]) -> Int { truth.count(person => is_member(person)) }
 
-pub spec fn members_income(truth: [Person]) -> Int {
+pub spec fn members_income(truth: [TruePerson]) -> Int {
   truth.sum(person => if is_member(person) { true_total(person.income) } else { 0 })
 }
 
-pub spec fn countable_income(truth: Case) -> Int {
+pub spec fn countable_income(truth: Truth) -> Int {
   max(true_total(truth.income) + members_income(truth.people) - true_total(truth.deductions), 0)
 }
 
-pub spec fn qualifies(truth: Case, monthly_limits: [Natural]) -> Bool {
+pub spec fn qualifies(truth: Truth, monthly_limits: [Natural]) -> Bool {
   monthly_limits.get(member_count(truth.people)) is some(limit)
     and countable_income(truth) <= limit * 12
 }
@@ -92,6 +105,6 @@ pub spec fn are_exact(known: [Entry]) -> Bool {
 // Nothing has to be known about someone who can't be a member.
 pub spec fn is_fully_known(own: [Entry], others: [Person]) -> Bool {
   are_exact(own) and every person in others {
-    if might_be_member(person) { is_member(person) and are_exact(person.income) }
+    if might_be_member(person) { person.nights.low >= 182 and are_exact(person.income) }
   }
 }
