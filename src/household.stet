@@ -1,5 +1,6 @@
 // Works out each size that a household could be, and its income at that size.
 import ./case { Person }
+import ./extremes { Aim, can_reach, is_share_of }
 import ./income { Range }
 import ./truth { TruePerson, is_member, member_count, members_income, person_allows, true_total }
 
@@ -29,6 +30,8 @@ pub fn share_of(person: Person) -> Share {
   claim every real: TruePerson {
     if person_allows(person, real) { result.allows(real) }
   }
+
+  claim is_share_of(result, person)
 
   match person.membership() {
     :member => :certain(income.total(person.income))
@@ -73,6 +76,11 @@ pub fn possibilities(own: Range, shares: [Share]) -> Possibilities {
     if shares_allow(shares, real) { accounts_for(result.smallest, result.incomes, own, real) }
   }
 
+  // No row is wider than it has to be.
+  claim every aim: Aim {
+    every k, range in result.incomes { can_reach(range, own, shares, result.smallest - 1 + k, aim) }
+  }
+
   claim if own.high is none or shares.any(share => share.has_no_top()) {
     result.incomes[result.incomes.size - 1].high is none
   }
@@ -86,6 +94,10 @@ pub fn possibilities(own: Range, shares: [Share]) -> Possibilities {
     invariant smallest >= 1 and incomes.size >= 1 and smallest + incomes.size <= at + 2
     invariant every real: List<TruePerson> {
       if shares_allow(shares, real) { accounts_for(smallest, incomes, own, real[..at]) }
+    }
+
+    invariant every aim: Aim {
+      every k, range in incomes { can_reach(range, own, shares[..at], smallest - 1 + k, aim) }
     }
 
     match share {

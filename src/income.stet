@@ -1,5 +1,6 @@
 // Adds up entries as ranges. Everything is in cents a year, so regular pay is never rounded.
 import ./case { Entry, Natural, Period }
+import ./extremes { is_total_of }
 import ./truth { TrueEntry, are_exact, entries_allow, has_missing, in_a_year, true_total }
 
 // With no `high`, there's no telling how large it is. An i128 has room for any amounts' total.
@@ -49,6 +50,7 @@ pub fn total(entries: [Entry]) -> Range {
     if entries_allow(entries, real) { result.covers(true_total(real)) }
   }
 
+  claim is_total_of(result, entries)
   claim (result.high is none) == has_missing(entries)
   claim if are_exact(entries) { result.high == result.low }
 
@@ -57,6 +59,8 @@ pub fn total(entries: [Entry]) -> Range {
     invariant every real: List<TrueEntry> {
       if entries_allow(entries, real) { sum.covers(true_total(real[..at])) }
     }
+
+    invariant is_total_of(sum, entries[..at])
 
     sum = sum.plus(yearly(entry))
   }

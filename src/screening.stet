@@ -3,11 +3,12 @@
 // An uncertain member raises the limit and the income together, so each size that the household
 // could be is compared with its own limit.
 import ./case { Case, Natural }
+import ./extremes { Aim, can_happen, case_reaches_its_end, is_share_of }
 import ./household
 import ./income { Range }
 import ./truth {
-  Truth, are_exact, could_be, countable_income, is_fully_known, lacks_income, member_count,
-  qualifies,
+  Truth, are_exact, could_be, could_be_over, could_qualify, countable_income, is_fully_known,
+  lacks_income, member_count, qualifies,
 }
 
 pub type Verdict = eligible | ineligible | undecided
@@ -30,12 +31,20 @@ pub fn compare(case: Case, limits: [Natural]) -> List<Comparison> {
     }
   }
 
-  possible = household.possibilities(
-    income.total(case.income),
-    case.people.map(person => household.share_of(person)),
-  )
+  // Each row has its own size's limit, and both ends of its range could really happen.
+  claim every row in result {
+    row.size >= 1 and limits.get(row.size - 1) == row.monthly_limit
+  }
+
+  claim every aim: Aim {
+    every row in result { can_happen(case, row.size - 1, row.countable, aim) }
+  }
+
+  own = income.total(case.income)
+  shares = case.people.map(person => household.share_of(person))
+  possible = household.possibilities(own, shares)
   deductions = income.total(case.deductions)
-  List.filled_by(possible.incomes.size, k => {
+  rows = List.filled_by(possible.incomes.size, k => {
     size = possible.smallest + k
     Comparison {
       size,
@@ -43,6 +52,15 @@ pub fn compare(case: Case, limits: [Natural]) -> List<Comparison> {
       monthly_limit: limits[size - 1],
     }
   })
+
+  prove every i in 0..shares.size { is_share_of(shares[i], case.people[i]) }
+  prove every aim: Aim {
+    every k, row in rows { can_happen(case, row.size - 1, row.countable, aim) }
+  } by {
+    case_reaches_its_end(case, own, shares, possible.incomes[k], deductions, row, aim)
+  }
+
+  rows
 }
 
 fn Comparison.yearly_limit(self) -> i128 { i128(@monthly_limit) * 12 }
@@ -62,6 +80,9 @@ pub fn verdict(case: Case, limits: [Natural]) -> Verdict {
     }
   }
 
+  // Nobody is left waiting whose open facts can't change the answer.
+  claim (result == :undecided) == (could_qualify(case, limits) and could_be_over(case, limits))
+
   // Missing income is never taken as zero, or as any other amount that would pass.
   claim if lacks_income(case.income, case.people) { result != :eligible }
 
@@ -71,6 +92,21 @@ pub fn verdict(case: Case, limits: [Natural]) -> Verdict {
   }
 
   comparisons = compare(case, limits)
+  prove every row in comparisons {
+    if not row.is_over() { could_qualify(case, limits) }
+  } by {
+    prove can_happen(case, row.size - 1, row.countable, Aim { is_up: false, plenty: 0 })
+  }
+
+  prove every row in comparisons {
+    if not row.is_within() { could_be_over(case, limits) }
+  } by {
+    prove can_happen(case, row.size - 1, row.countable, Aim {
+      is_up: true,
+      plenty: row.monthly_limit * 12 + 1,
+    })
+  }
+
   if comparisons.all(comparison => comparison.is_within()) { return :eligible }
   if comparisons.all(comparison => comparison.is_over()) { :ineligible } else { :undecided }
 }

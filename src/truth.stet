@@ -108,3 +108,13 @@ pub spec fn is_fully_known(own: [Entry], others: [Person]) -> Bool {
     if might_be_member(person) { person.nights.low >= 182 and are_exact(person.income) }
   }
 }
+
+pub spec fn could_qualify(known: Case, monthly_limits: [Natural]) -> Bool {
+  any truth: Truth { could_be(known, truth) and qualifies(truth, monthly_limits) }
+}
+
+pub spec fn could_be_over(known: Case, monthly_limits: [Natural]) -> Bool {
+  any truth: Truth {
+    could_be(known, truth) and not qualifies(truth, monthly_limits)
+  }
+}

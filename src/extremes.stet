@@ -1,0 +1,216 @@
+// Shows that the ends of each range can really happen, by building a truth that reaches them. None
+// of this is compiled. It's why a case is never left undecided needlessly.
+import ./case { Case, Entry, Person }
+import ./household { Share }
+import ./income { Range }
+import ./screening { Comparison }
+import ./truth {
+  TrueEntry, TruePerson, Truth, could_be, countable_income, entries_allow, has_missing, in_a_year,
+  is_member, member_count, members_income, might_be_member, people_allow, person_allows, true_total,
+}
+
+// Which end of a range to reach. Where there's no top, `plenty` of cents a year stands for it.
+pub spec data Aim { is_up: Bool, plenty: Int } where plenty >= 0
+
+// A score says how far an amount goes in the aim's direction, so higher is always further.
+pub spec fn Aim.score(self, cents: Int) -> Int {
+  if @is_up { cents } else { -cents }
+}
+
+pub spec fn Aim.end_score(self, range: Range) -> Int {
+  if not @is_up { return -range.low }
+  if range.high is some(high) { max(high, 0) } else { @plenty }
+}
+
+pub spec fn is_total_of(range: Range, entries: [Entry]) -> Bool {
+  range.low == entries.sum(entry => in_a_year(entry.amount.low, entry.period))
+    and if range.high is some(high) {
+      not has_missing(entries)
+        and high == entries.sum(entry => in_a_year(entry.amount.high else 0, entry.period))
+    } else {
+      has_missing(entries)
+    }
+}
+
+pub spec fn is_share_of(share: Share, person: Person) -> Bool {
+  match share {
+    :certain(range) => might_be_member(person) and is_total_of(range, person.income)
+    :possible(range) =>
+      might_be_member(person) and person.nights.low < 182 and is_total_of(range, person.income)
+    :nothing => not might_be_member(person)
+  }
+}
+
+spec fn with_member(before: Int?, score: Int) -> Int? {
+  if before is some(sum) { sum + score } else { none }
+}
+
+spec fn better(a: Int?, b: Int?) -> Int? {
+  if a is some(x) and b is some(y) { max(x, y) } else if a is none { b } else { a }
+}
+
+// The highest score that exactly this many members can add, or none if there can't be that many.
+spec fn best_score(shares: [Share], members: Int, aim: Aim) -> Int? {
+  if shares.size == 0 {
+    return if members == 0 { 0 } else { none }
+  }
+
+  rest = shares[..shares.size - 1]
+  match shares[shares.size - 1] {
+    :certain(range) => with_member(best_score(rest, members - 1, aim), aim.end_score(range))
+    :possible(range) => better(
+      best_score(rest, members, aim),
+      with_member(best_score(rest, members - 1, aim), aim.end_score(range)),
+    )
+    :nothing => best_score(rest, members, aim)
+  }
+}
+
+// Whether some choice of members brings the household as far as the aim's end of `range`.
+pub spec fn can_reach(range: Range, own: Range, shares: [Share], members: Int, aim: Aim) -> Bool {
+  best_score(shares, members, aim) is some(best)
+    and aim.end_score(range) <= aim.end_score(own) + best
+}
+
+spec fn entry_at_end(entry: Entry, aim: Aim) -> TrueEntry {
+  weeks = if entry.period is :once_in(count) { count } else { 1 }
+  top = if entry.amount.high is some(high) { high } else { entry.amount.low + aim.plenty * weeks }
+  TrueEntry { cents: if aim.is_up { top } else { entry.amount.low }, period: entry.period }
+}
+
+spec fn entries_at_end(entries: [Entry], aim: Aim) -> List<TrueEntry> {
+  entries.map(entry => entry_at_end(entry, aim))
+}
+
+proof fn entry_reaches_its_end(entry: Entry, aim: Aim) {
+  claim in_a_year(entry_at_end(entry, aim).cents, entry.period) >= 0
+  claim if aim.is_up and entry.amount.high is none {
+    in_a_year(entry_at_end(entry, aim).cents, entry.period) >= aim.plenty
+  }
+}
+
+proof fn entries_reach_their_end(entries: [Entry], range: Range, aim: Aim) {
+  require is_total_of(range, entries)
+
+  claim entries_allow(entries, entries_at_end(entries, aim))
+  claim aim.score(true_total(entries_at_end(entries, aim))) >= aim.end_score(range)
+
+  prove every entry in entries {
+    in_a_year(entry_at_end(entry, aim).cents, entry.period) >= 0
+      and if aim.is_up and entry.amount.high is none {
+        in_a_year(entry_at_end(entry, aim).cents, entry.period) >= aim.plenty
+      } else {
+        true
+      }
+  } by {
+    entry_reaches_its_end(entry, aim)
+  }
+}
+
+spec fn person_at_end(person: Person, is_in: Bool, aim: Aim) -> TruePerson {
+  TruePerson {
+    relationship: person.relationship,
+    is_opposing_party: person.is_opposing_party,
+    nights: if is_in { max(person.nights.low, 182) } else { person.nights.low },
+    income: entries_at_end(person.income, aim),
+  }
+}
+
+// The people who give `best_score`.
+spec fn people_at_end(
+  people: [Person],
+  shares: [Share],
+  members: Int,
+  aim: Aim,
+) -> List<TruePerson> {
+  if people.size == 0 or shares.size != people.size { return [] }
+
+  last = people.size - 1
+  is_in = shares[last] is not :nothing
+    and (shares[last] is :certain(_)
+      or best_score(shares, members, aim) != best_score(shares[..last], members, aim))
+  people_at_end(people[..last], shares[..last], if is_in { members - 1 } else { members }, aim)
+    + [person_at_end(people[last], is_in, aim)]
+}
+
+proof fn people_reach_their_end(people: [Person], shares: [Share], members: Int, aim: Aim) {
+  require shares.size == people.size
+  require every i in 0..people.size { is_share_of(shares[i], people[i]) }
+  require best_score(shares, members, aim) is not none
+
+  spec real = people_at_end(people, shares, members, aim)
+  claim people_allow(people, real)
+  claim member_count(real) == members
+  claim best_score(shares, members, aim) is some(best) and aim.score(members_income(real)) >= best
+
+  if people.size > 0 {
+    last = people.size - 1
+    is_in = shares[last] is not :nothing
+      and (shares[last] is :certain(_)
+        or best_score(shares, members, aim) != best_score(shares[..last], members, aim))
+    people_reach_their_end(
+      people[..last],
+      shares[..last],
+      if is_in { members - 1 } else { members },
+      aim,
+    )
+    if shares[last] is :certain(range) | :possible(range) {
+      entries_reach_their_end(people[last].income, range, aim)
+    }
+
+    prove person_allows(people[last], person_at_end(people[last], is_in, aim))
+    prove is_member(person_at_end(people[last], is_in, aim)) == is_in
+  }
+}
+
+// Whether the case could turn out with this many members, at the aim's end of `countable`.
+pub spec fn can_happen(case: Case, members: Int, countable: Range, aim: Aim) -> Bool {
+  any real: Truth {
+    could_be(case, real)
+      and member_count(real.people) == members
+      and aim.score(countable_income(real)) >= aim.end_score(countable)
+  }
+}
+
+spec fn is_left_after(left: Range, gross: Range, deductions: Range) -> Bool {
+  left.low == if deductions.high is some(most) { max(gross.low - most, 0) } else { 0 }
+    and if gross.high is some(most) {
+      left.high == max(most - deductions.low, 0)
+    } else {
+      left.high is none
+    }
+}
+
+// The deductions go the other way from the income, and whichever has no top outweighs the other.
+pub proof fn case_reaches_its_end(
+  case: Case,
+  own: Range,
+  shares: [Share],
+  gross: Range,
+  deductions: Range,
+  row: Comparison,
+  aim: Aim,
+) {
+  require is_total_of(own, case.income) and is_total_of(deductions, case.deductions)
+  require shares.size == case.people.size
+  require every i in 0..shares.size { is_share_of(shares[i], case.people[i]) }
+  require every any_aim: Aim { can_reach(gross, own, shares, row.size - 1, any_aim) }
+  require is_left_after(row.countable, gross, deductions)
+
+  claim can_happen(case, row.size - 1, row.countable, aim)
+
+  income_aim = Aim { is_up: aim.is_up, plenty: aim.plenty + max(deductions.low, 0) }
+  deductions_aim = Aim { is_up: not aim.is_up, plenty: max(gross.low, 0) }
+  prove can_reach(gross, own, shares, row.size - 1, income_aim)
+  entries_reach_their_end(case.income, own, income_aim)
+  people_reach_their_end(case.people, shares, row.size - 1, income_aim)
+  entries_reach_their_end(case.deductions, deductions, deductions_aim)
+  real = Truth {
+    income: entries_at_end(case.income, income_aim),
+    people: people_at_end(case.people, shares, row.size - 1, income_aim),
+    deductions: entries_at_end(case.deductions, deductions_aim),
+  }
+
+  prove could_be(case, real) and member_count(real.people) == row.size - 1
+  prove aim.score(countable_income(real)) >= aim.end_score(row.countable)
+}
