@@ -6,7 +6,8 @@ import io
 import system
 import ./intake
 import ./old_screener { OldScreener }
-import ./report { Screened }
+import ./report
+import ./results { Screened }
 
 // Screens legal aid applicants by income, and shows each result beside the old screener's.
 data Options {

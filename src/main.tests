@@ -63,6 +63,25 @@ test "the working shows each step, and the old screener's figures" with scenario
   })
 }
 
+// The applicant's own wages are open, so there are thresholds to leak through. Each of these
+// incomes is too much for the old screener.
+test "no question or threshold depends on the opposing party's income" with scenarios {
+  options = each("", " --explain A3")
+  theirs = each(
+    `"amount": 99000, "per": "year"`,
+    `"amount": {"low": 5000}, "per": "month"`,
+    `"payments": [9000, null], "weeks": 2`,
+  )
+  undecided = sample_applicants.replace(`"amount": 900,`, `"amount": {"low": 900},`)
+  with_samples(() => {
+    write_file("first", undecided)
+    write_file("second", undecided.replace(`"amount": 64000, "per": "year"`, theirs))
+    printed = run_command("limits first{options}")
+    expect printed.stdout.contains("wages\n    eligible if at most $1,029.23 every two weeks\n")
+    expect run_command("limits second{options}") == printed
+  })
+}
+
 // Both salaries are too much for the old screener, whose verdict is all that they can change.
 test "no figure that's printed depends on the opposing party's income" with scenarios {
   options = each("", " --explain A3")

@@ -4,7 +4,7 @@
 // of the rules here.
 import ./case { Case, Entry, Estimate, Natural }
 import ./screening { Verdict }
-import ./truth { TrueEntry, Truth, allows, could_be, qualifies }
+import ./truth { TrueEntry, Truth, allows, could_be, might_be_member, qualifies }
 
 // Where an estimate is in a Case. `person` is a position in its people, and `at` in a list of
 // entries.
@@ -43,6 +43,23 @@ pub spec fn answer_is_in(real: Truth, fact: Fact, answers: Estimate) -> Bool {
     :their_income(person, at) =>
       real.people.get(person) is some(other) and amount_is_in(other.income, at, answers)
     :deduction(at) => amount_is_in(real.deductions, at, answers)
+  }
+}
+
+spec fn is_open_at(entries: [Entry], at: Int) -> Bool {
+  entries.get(at) is some(entry) and entry.amount.high != entry.amount.low
+}
+
+// Whether a fact is worth asking about: it isn't known yet, and it could count.
+pub spec fn is_open(case: Case, fact: Fact) -> Bool {
+  match fact {
+    :own_income(at) => is_open_at(case.income, at)
+    :nights(person) =>
+      case.people.get(person) is some(other) and might_be_member(other) and other.nights.low < 182
+    :their_income(person, at) => case.people.get(person) is some(other)
+      and might_be_member(other)
+      and is_open_at(other.income, at)
+    :deduction(at) => is_open_at(case.deductions, at)
   }
 }
 
@@ -94,6 +111,8 @@ pub fn answered(take case: Case, fact: Fact, answer: Estimate) -> Case {
 }
 
 fn open_positions(entries: [Entry]) -> List<Size> {
+  claim every at in result { is_open_at(entries, at) }
+
   var positions = List<Size>()
   for at, entry in entries {
     if not entry.amount.is_exact() { positions.push(at) }
@@ -104,6 +123,8 @@ fn open_positions(entries: [Entry]) -> List<Size> {
 
 // Nothing is asked about someone who can't be in the household, such as the opposing party.
 fn open_facts(case: Case) -> List<Fact> {
+  claim every fact in result { is_open(case, fact) }
+
   var facts = List<Fact>()
   for at in open_positions(case.income) { facts.push(:own_income(at)) }
   for position, person in case.people {
@@ -173,6 +194,9 @@ fn widest_outcome(case: Case, limits: [Natural], fact: Fact, end: End) -> Outcom
 }
 
 fn question_about(case: Case, limits: [Natural], fact: Fact) -> Question {
+  proved require is_open(case, fact)
+
+  claim result.fact == fact
   claim every real: Truth {
     if could_be(case, real) { result.is_right_for(real, limits) }
   }
@@ -193,6 +217,10 @@ pub fn to_settle(case: Case, limits: [Natural]) -> List<Question> {
       if could_be(case, real) { question.is_right_for(real, limits) }
     }
   }
+
+  // Nothing is asked that's already known, or about the opposing party or anyone else who can't
+  // count.
+  claim every question in result { is_open(case, question.fact) }
 
   if screening.verdict(case, limits) != :undecided { return [] }
 

@@ -5,29 +5,9 @@ import ./case { Case, Entry, Membership, Natural }
 import ./income { Range }
 import ./old_screener { OldResult }
 import ./questions { Fact, Question }
+import ./results { Screened }
 import ./screening { Comparison, Verdict }
-
-// One applicant, as both screeners see them.
-pub data Screened {
-  case: Case,
-  before: OldResult,
-  verdict: Verdict,
-  comparisons: List<Comparison>,
-  to_ask: List<Question>,
-}
-
-pub fn Screened.new(take case: Case, before: OldResult, limits: [Natural]) -> Screened {
-  verdict = screening.verdict(case, limits)
-  comparisons = screening.compare(case, limits)
-  to_ask = questions.to_settle(case, limits)
-  Screened { case, before, verdict, comparisons, to_ask }
-}
-
-fn Screened.old_verdict(self) -> Verdict {
-  if @before.is_eligible { :eligible } else { :ineligible }
-}
-
-fn Screened.has_changed(self) -> Bool { @verdict != @old_verdict() }
+import ./truth { differ_only_in_opposing_income }
 
 fn dollars(cents: i128) -> Text {
   whole = "{cents / 100}".with_commas()
@@ -58,7 +38,7 @@ fn results_table(results: [Screened]) -> Text {
     who: List<Text> = [
       screened.case.id,
       screened.case.name,
-      screened.old_verdict().name,
+      screened.old_verdict.name,
       "{screened.verdict.name}{mark}",
     ]
 
@@ -152,13 +132,9 @@ fn entry_lines(entries: [Entry]) -> List<Text> {
   entries.map(entry => "    {entry.label}: {monthly_range(income.yearly(entry))}")
 }
 
-// The old screener adds in an opposing party's income, so its total isn't shown for such a case.
 fn old_working(screened: Screened) -> Text {
-  if screened.case.people.any(person => person.is_opposing_party) {
-    return "figures withheld, since it doesn't leave out the opposing party"
-  }
-
-  before = screened.before
+  before = screened.old_figures
+    else return "figures withheld, since it doesn't leave out the opposing party"
   "household of {before.household_size}, {dollars(before.income)} against {dollars(before.limit)}"
 }
 
@@ -184,8 +160,28 @@ pub fn working(screened: Screened) -> Text {
     lines.push("    household of {comparison.size}, {against}")
   }
 
-  lines.push("  Old: {screened.old_verdict().name}")
+  lines.push("  Old: {screened.old_verdict.name}")
   lines.push("    {old_working(screened)}")
   for question in screened.to_ask { lines.append(question_lines(case, question)) }
   paragraph(lines)
+}
+
+// The opposing party's income changes nothing that's printed, unless it changes the old verdict.
+// `old_a` and `old_b` are what the old screener makes of each case, so their figures may differ.
+pub proof fn opposing_income_is_never_shown(
+  a: Case,
+  b: Case,
+  old_a: OldResult,
+  old_b: OldResult,
+  limits: [Natural],
+) {
+  require differ_only_in_opposing_income(a, b) and limits.size > a.people.size
+  require any person in a.people { person.is_opposing_party }
+  require old_a.is_eligible == old_b.is_eligible
+
+  claim if Screened(a, old_a, limits) returns from_a and Screened(b, old_b, limits) returns from_b {
+    from_a == from_b
+      and working(from_a) == working(from_b)
+      and summary([from_a]) == summary([from_b])
+  }
 }

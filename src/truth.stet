@@ -28,11 +28,12 @@ pub spec fn entries_allow(known: [Entry], truth: [TrueEntry]) -> Bool {
   }
 }
 
+// The opposing party's true income may be anything, whatever is on file.
 pub spec fn person_allows(known: Person, truth: TruePerson) -> Bool {
   known.relationship == truth.relationship
     and known.is_opposing_party == truth.is_opposing_party
     and allows(known.nights, truth.nights)
-    and entries_allow(known.income, truth.income)
+    and (known.is_opposing_party or entries_allow(known.income, truth.income))
 }
 
 pub spec fn people_allow(known: [Person], truth: [TruePerson]) -> Bool {
@@ -117,4 +118,20 @@ pub spec fn could_be_over(known: Case, monthly_limits: [Natural]) -> Bool {
   any truth: Truth {
     could_be(known, truth) and not qualifies(truth, monthly_limits)
   }
+}
+
+pub spec fn differ_only_in_opposing_income(a: Case, b: Case) -> Bool {
+  a.id == b.id
+    and a.name == b.name
+    and a.income == b.income
+    and a.deductions == b.deductions
+    and a.people.size == b.people.size
+    and every i, person in a.people {
+      other = b.people[i]
+      person.name == other.name
+        and person.relationship == other.relationship
+        and person.is_opposing_party == other.is_opposing_party
+        and person.nights == other.nights
+        and (person.is_opposing_party or person.income == other.income)
+    }
 }

@@ -1,0 +1,72 @@
+// All that the report may know about one applicant.
+//
+// The opposing party's income is dropped here, before anything is worked out, so no figure,
+// question or line of the report can depend on it.
+import ./case { Case, Natural, Person }
+import ./old_screener { OldResult }
+import ./questions { Question }
+import ./screening { Comparison, Verdict }
+import ./truth { Truth, could_be, could_be_over, could_qualify, differ_only_in_opposing_income }
+
+pub type Screened {
+  pub readonly case: Case,
+  pub readonly old_verdict: Verdict,
+  // The old screener adds in an opposing party's income, so this is none for such a case.
+  pub readonly old_figures: OldResult?,
+  pub readonly verdict: Verdict,
+  pub readonly comparisons: List<Comparison>,
+  pub readonly to_ask: List<Question>,
+}
+  claim every person in @case.people {
+    if person.is_opposing_party { person.income.is_empty() and @old_figures is none }
+  }
+
+fn without_opposing_income(take case: Case) -> Case {
+  claim differ_only_in_opposing_income(old case, result)
+  claim every person in result.people {
+    if person.is_opposing_party { person.income.is_empty() }
+  }
+
+  claim every real: Truth { could_be(result, real) == could_be(old case, real) }
+
+  for edit person in case.people {
+    if person.is_opposing_party { person.income = [] }
+  }
+
+  case
+}
+
+pub fn Screened.new(take known: Case, before: OldResult, limits: [Natural]) -> Screened {
+  require limits.size > known.people.size
+
+  // What's kept for the report is true of the case as it was read.
+  claim (result.verdict == :eligible) == not could_be_over(old known, limits)
+  claim (result.verdict == :ineligible) == not could_qualify(old known, limits)
+  claim every question in result.to_ask {
+    every real: Truth {
+      if could_be(old known, real) { question.is_right_for(real, limits) }
+    }
+  }
+
+  claim result.case == without_opposing_income(old known)
+  claim result.verdict == screening.verdict(result.case, limits)
+  claim result.comparisons == screening.compare(result.case, limits)
+  claim result.to_ask == questions.to_settle(result.case, limits)
+  claim result.old_verdict == if before.is_eligible { :eligible } else { :ineligible }
+
+  case = without_opposing_income(known)
+  has_opponent = case.people.any(person => person.is_opposing_party)
+  verdict = screening.verdict(case, limits)
+  comparisons = screening.compare(case, limits)
+  to_ask = questions.to_settle(case, limits)
+  Screened {
+    case,
+    old_verdict: if before.is_eligible { :eligible } else { :ineligible },
+    old_figures: if has_opponent { none } else { before },
+    verdict,
+    comparisons,
+    to_ask,
+  }
+}
+
+pub fn Screened.has_changed(self) -> Bool { @verdict != @old_verdict }
