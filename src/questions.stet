@@ -4,7 +4,10 @@
 // of the rules here.
 import ./case { Case, Entry, Estimate, Natural }
 import ./screening { Verdict }
-import ./truth { TrueEntry, Truth, allows, could_be, might_be_member, qualifies }
+import ./truth {
+  TrueEntry, Truth, allows, are_exact, could_be, could_be_over, could_qualify, is_fully_known,
+  might_be_member, qualifies,
+}
 
 // Where an estimate is in a Case. `person` is a position in its people, and `at` in a list of
 // entries.
@@ -112,6 +115,11 @@ pub fn answered(take case: Case, fact: Fact, answer: Estimate) -> Case {
 
 fn open_positions(entries: [Entry]) -> List<Size> {
   claim every at in result { is_open_at(entries, at) }
+  claim every at in 0..entries.size {
+    if is_open_at(entries, at) { result.has(at) }
+  }
+
+  claim if result.is_empty() { are_exact(entries) }
 
   var positions = List<Size>()
   for at, entry in entries {
@@ -121,24 +129,44 @@ fn open_positions(entries: [Entry]) -> List<Size> {
   positions
 }
 
+spec fn comes_before(fact: Fact, position: Int) -> Bool {
+  match fact {
+    :own_income(_) => true
+    :nights(person) | :their_income(person, _) => person < position
+    :deduction(_) => false
+  }
+}
+
 // Nothing is asked about someone who can't be in the household, such as the opposing party.
 fn open_facts(case: Case) -> List<Fact> {
   claim every fact in result { is_open(case, fact) }
+  claim every fact: Fact {
+    if is_open(case, fact) { result.has(fact) }
+  }
 
-  var facts = List<Fact>()
-  for at in open_positions(case.income) { facts.push(:own_income(at)) }
+  claim if result.is_empty() {
+    is_fully_known(case.income, case.people) and are_exact(case.deductions)
+  }
+
+  var facts = open_positions(case.income).map(at => Fact.own_income(at))
   for position, person in case.people {
+    invariant every fact in facts { is_open(case, fact) }
+    invariant every fact: Fact {
+      if is_open(case, fact) and comes_before(fact, position) { facts.has(fact) }
+    }
+
+    invariant if facts.is_empty() { is_fully_known(case.income, case.people[..position]) }
+
     match person.membership() {
       :member => {}
       :uncertain => facts.push(:nights(position))
       :opposing_party | :not_family | :lives_elsewhere => continue
     }
 
-    for at in open_positions(person.income) { facts.push(:their_income(position, at)) }
+    facts.append(open_positions(person.income).map(at => Fact.their_income(position, at)))
   }
 
-  for at in open_positions(case.deductions) { facts.push(:deduction(at)) }
-  facts
+  facts + open_positions(case.deductions).map(at => Fact.deduction(at))
 }
 
 fn outcome_of(case: Case, limits: [Natural], fact: Fact, answers: Estimate) -> Outcome? {
@@ -221,6 +249,14 @@ pub fn to_settle(case: Case, limits: [Natural]) -> List<Question> {
   // Nothing is asked that's already known, or about the opposing party or anyone else who can't
   // count.
   claim every question in result { is_open(case, question.fact) }
+
+  // A case that could go either way always has something to ask, and no open fact is left out.
+  claim result.is_empty() == not (could_qualify(case, limits) and could_be_over(case, limits))
+  claim every fact: Fact {
+    if not result.is_empty() and is_open(case, fact) {
+      any question in result { question.fact == fact }
+    }
+  }
 
   if screening.verdict(case, limits) != :undecided { return [] }
 
