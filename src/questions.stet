@@ -2,6 +2,7 @@
 //
 // An answer is tried by screening the case again with that fact narrowed, so there's no second copy
 // of the rules here.
+import ./answers { deciding_answer_is_in_a_run }
 import ./case { Case, Entry, Estimate, Natural }
 import ./screening { Verdict }
 import ./truth {
@@ -89,7 +90,62 @@ pub spec fn Question.is_right_for(self, real: Truth, limits: [Natural]) -> Bool 
     }
 }
 
+// What's on file for a fact.
+pub spec fn known_of(case: Case, fact: Fact) -> Estimate {
+  known = match fact {
+    :own_income(at) => case.income.get(at)?.amount
+    :nights(person) => case.people.get(person)?.nights
+    :their_income(person, at) => if case.people.get(person) is some(other) {
+      other.income.get(at)?.amount
+    } else {
+      none
+    }
+    :deduction(at) => case.deductions.get(at)?.amount
+  }
+
+  known else Estimate { low: 0, high: none }
+}
+
+// Whether, with one of these answers, the applicant could still pass, or else could still fail.
+pub spec fn could_give(
+  case: Case,
+  limits: [Natural],
+  fact: Fact,
+  answers: Estimate,
+  passes: Bool,
+) -> Bool {
+  any real: Truth {
+    could_be(case, real) and answer_is_in(real, fact, answers) and qualifies(real, limits) == passes
+  }
+}
+
+pub spec fn would_decide(case: Case, limits: [Natural], fact: Fact, answers: Estimate) -> Bool {
+  not (could_give(case, limits, fact, answers, true)
+    and could_give(case, limits, fact, answers, false))
+}
+
+spec fn names(promise: Outcome?, answer: Int) -> Bool {
+  promise is some(outcome) and allows(outcome.answers, answer)
+}
+
+// No answer that would decide the case is left out.
+pub spec fn Question.is_complete(self, case: Case, limits: [Natural]) -> Bool {
+  every answer: Natural {
+    if allows(known_of(case, @fact), answer)
+        and would_decide(case, limits, @fact, Estimate.exactly(answer)) {
+      names(@if_low, answer) or names(@if_high, answer)
+    }
+  }
+}
+
+spec fn is_within(answers: Estimate, open: Estimate) -> Bool {
+  open.low <= answers.low
+    and if open.high is some(top) { answers.high is some(high) and high <= top } else { true }
+}
+
 fn estimate_of(case: Case, fact: Fact) -> Estimate {
+  claim result == known_of(case, fact)
+
   match fact {
     :own_income(at) => case.income[at].amount
     :nights(person) => case.people[person].nights
@@ -101,6 +157,14 @@ fn estimate_of(case: Case, fact: Fact) -> Estimate {
 pub fn answered(take case: Case, fact: Fact, answer: Estimate) -> Case {
   claim every real: Truth {
     if could_be(old case, real) and answer_is_in(real, fact, answer) { could_be(result, real) }
+  }
+
+  claim every real: Truth {
+    if is_open(old case, fact)
+        and is_within(answer, known_of(old case, fact))
+        and could_be(result, real) {
+      could_be(old case, real) and answer_is_in(real, fact, answer)
+    }
   }
 
   match fact {
@@ -175,6 +239,10 @@ fn outcome_of(case: Case, limits: [Natural], fact: Fact, answers: Estimate) -> O
     if could_be(case, real) { is_borne_out(result, fact, real, limits) }
   }
 
+  claim if result is none and is_open(case, fact) and is_within(answers, known_of(case, fact)) {
+    not would_decide(case, limits, fact, answers)
+  }
+
   verdict = screening.verdict(answered(case, fact, answers), limits)
   if verdict == :undecided { none } else { Outcome { answers, verdict } }
 }
@@ -193,23 +261,59 @@ spec fn reaches(answers: Estimate, open: Estimate, end: End) -> Bool {
   if end == :lowest { answers.low == open.low } else { answers.high == open.high }
 }
 
+// The same answers as `part_of`, for a cut that's in the fact's range.
+spec fn run_decides(case: Case, limits: [Natural], fact: Fact, end: End, cut: Natural) -> Bool {
+  open = known_of(case, fact)
+  allows(open, cut)
+    and would_decide(
+      case,
+      limits,
+      fact,
+      if end == :lowest {
+        Estimate { low: open.low, high: cut }
+      } else {
+        Estimate { low: cut, high: open.high }
+      },
+    )
+}
+
 // Finds the longest run of answers, from one end of the fact's range, that settles the case. A
-// shorter run always settles it too, and the whole range doesn't, so this is a binary search.
+// shorter run always settles it too, so this is a binary search.
 fn widest_outcome(case: Case, limits: [Natural], fact: Fact, end: End) -> Outcome? {
-  claim if result is some(outcome) { reaches(outcome.answers, estimate_of(case, fact), end) }
+  proved require is_open(case, fact)
+
+  claim if result is some(outcome) { reaches(outcome.answers, known_of(case, fact), end) }
   claim every real: Truth {
     if could_be(case, real) { is_borne_out(result, fact, real, limits) }
+  }
+
+  claim every cut: Natural {
+    if run_decides(case, limits, fact, end, cut) { names(result, cut) }
   }
 
   open = estimate_of(case, fact)
   top: Natural = open.high else Int.max_value()
   var settled: Natural = if end == :lowest { open.low } else { top }
-  var unsettled: Natural = if end == :lowest { top } else { open.low }
+
+  // Past the far end.
+  var unsettled: i128 = if end == :lowest { i128(top) + 1 } else { open.low - 1 }
   var widest = try outcome_of(case, limits, fact, part_of(open, end, settled))
   while (unsettled - settled).abs() > 1 {
     invariant reaches(widest.answers, open, end)
+    invariant open.low <= settled <= top and open.low - 1 <= unsettled <= top + 1
+    invariant if end == :lowest {
+      widest.answers.high == settled and settled < unsettled
+    } else {
+      widest.answers.low == settled and unsettled < settled
+    }
 
-    cut: Natural = settled + (unsettled - settled) / 2
+    invariant every further: Natural {
+      if run_decides(case, limits, fact, end, further) {
+        if end == :lowest { further < unsettled } else { further > unsettled }
+      }
+    }
+
+    cut: Natural = Int(settled + (unsettled - settled) / 2)
     if outcome_of(case, limits, fact, part_of(open, end, cut)) is some(outcome) {
       settled = cut
       widest = outcome
@@ -224,9 +328,19 @@ fn widest_outcome(case: Case, limits: [Natural], fact: Fact, end: End) -> Outcom
 fn question_about(case: Case, limits: [Natural], fact: Fact) -> Question {
   proved require is_open(case, fact)
 
-  claim result.fact == fact
+  claim result.fact == fact and result.is_complete(case, limits)
   claim every real: Truth {
     if could_be(case, real) { result.is_right_for(real, limits) }
+  }
+
+  prove every answer: Natural {
+    if allows(known_of(case, fact), answer)
+        and would_decide(case, limits, fact, Estimate.exactly(answer)) {
+      run_decides(case, limits, fact, :lowest, answer)
+        or run_decides(case, limits, fact, :highest, answer)
+    }
+  } by {
+    deciding_answer_is_in_a_run(case, limits, fact, answer)
   }
 
   Question {
@@ -249,6 +363,8 @@ pub fn to_settle(case: Case, limits: [Natural]) -> List<Question> {
   // Nothing is asked that's already known, or about the opposing party or anyone else who can't
   // count.
   claim every question in result { is_open(case, question.fact) }
+
+  claim every question in result { question.is_complete(case, limits) }
 
   // A case that could go either way always has something to ask, and no open fact is left out.
   claim result.is_empty() == not (could_qualify(case, limits) and could_be_over(case, limits))

@@ -53,6 +53,13 @@ test "nothing is asked about the opposing party, or of a decided case" {
   expect to_settle(applicant([monthly(between(1, 2))]), office).is_empty()
 }
 
+test "the largest amount that a file can hold is named too, if it would decide" {
+  payment = Entry { ..missing()[0], period: :once_in(Int.max_value()) }
+  expect to_settle(applicant([payment]), office) == [
+    Question { fact: :own_income(0), if_low: eligible(between(0, Int.max_value())), if_high: none },
+  ]
+}
+
 fn promised(question: Question, answer: Natural) -> Verdict {
   for side in [question.if_low, question.if_high] {
     outcome = side else continue

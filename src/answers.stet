@@ -1,0 +1,144 @@
+// Shows that an answer which decides a case is part of a run of such answers, from one end of the
+// fact's range. That's why questions.stet can search from the ends. None of this is compiled.
+import ./case { Case, Estimate, Natural }
+import ./questions { Fact, answer_is_in, could_give, is_open, known_of, would_decide }
+import ./truth {
+  TrueEntry, TruePerson, Truth, allows, could_be, entries_allow, in_a_year, is_member, member_count,
+  members_income, person_allows, qualifies, true_total,
+}
+
+spec fn with_cents(entries: [TrueEntry], at: Int, cents: Int) -> List<TrueEntry> {
+  entry = entries.get(at) else return entries
+  entries.with_item_at(at, TrueEntry { cents, period: entry.period })
+}
+
+// The same truth, but for one fact.
+spec fn with_answer(real: Truth, fact: Fact, answer: Int) -> Truth {
+  match fact {
+    :own_income(at) => Truth { ..real, income: with_cents(real.income, at, answer) }
+    :nights(person) => {
+      other = real.people.get(person) else return real
+      Truth {
+        ..real,
+        people: real.people.with_item_at(person, TruePerson { ..other, nights: answer }),
+      }
+    }
+    :their_income(person, at) => {
+      other = real.people.get(person) else return real
+      changed = TruePerson { ..other, income: with_cents(other.income, at, answer) }
+      Truth { ..real, people: real.people.with_item_at(person, changed) }
+    }
+    :deduction(at) => Truth { ..real, deductions: with_cents(real.deductions, at, answer) }
+  }
+}
+
+// Whether each of `answers` is at least as good for the applicant as `answer`, or else at least as
+// bad.
+spec fn all_lean(fact: Fact, answers: Estimate, answer: Int, is_better: Bool) -> Bool {
+  are_lower = answers.high is some(high) and high <= answer
+  are_higher = answers.low >= answer
+  match fact {
+    :own_income(_) | :their_income(_, _) => if is_better { are_lower } else { are_higher }
+    :deduction(_) => if is_better { are_higher } else { are_lower }
+    :nights(_) => if answer < 182 { are_lower } else { are_higher }
+  }
+}
+
+proof fn total_follows_an_amount(entries: [TrueEntry], at: Int, cents: Int) {
+  require 0 <= at < entries.size and cents >= 0 and entries[at].cents >= 0
+
+  claim if cents >= entries[at].cents {
+    true_total(with_cents(entries, at, cents)) >= true_total(entries)
+  }
+
+  claim if cents <= entries[at].cents {
+    true_total(with_cents(entries, at, cents)) <= true_total(entries)
+  }
+
+  entry = entries[at]
+  prove if cents >= entry.cents {
+    in_a_year(cents, entry.period) >= in_a_year(entry.cents, entry.period)
+  }
+
+  prove if cents <= entry.cents {
+    in_a_year(cents, entry.period) <= in_a_year(entry.cents, entry.period)
+  }
+}
+
+proof fn any_answer_can_happen(case: Case, real: Truth, fact: Fact, answer: Natural) {
+  require is_open(case, fact) and could_be(case, real) and allows(known_of(case, fact), answer)
+
+  claim could_be(case, with_answer(real, fact, answer))
+  claim answer_is_in(with_answer(real, fact, answer), fact, Estimate.exactly(answer))
+}
+
+// If the applicant fails with a better answer they fail with this one, and the other way around.
+proof fn verdict_carries_over(
+  case: Case,
+  limits: [Natural],
+  real: Truth,
+  fact: Fact,
+  answers: Estimate,
+  answer: Natural,
+) {
+  require is_open(case, fact) and could_be(case, real) and answer_is_in(real, fact, answers)
+  require all_lean(fact, answers, answer, not qualifies(real, limits))
+
+  claim qualifies(with_answer(real, fact, answer), limits) == qualifies(real, limits)
+
+  match fact {
+    :own_income(at) => total_follows_an_amount(real.income, at, answer)
+    :nights(_) => {}
+    :their_income(person, at) => total_follows_an_amount(real.people[person].income, at, answer)
+    :deduction(at) => total_follows_an_amount(real.deductions, at, answer)
+  }
+
+  prove member_count(with_answer(real, fact, answer).people) == member_count(real.people)
+}
+
+proof fn run_rules_out(
+  case: Case,
+  limits: [Natural],
+  fact: Fact,
+  answers: Estimate,
+  answer: Natural,
+  passes: Bool,
+) {
+  require is_open(case, fact) and allows(known_of(case, fact), answer)
+
+  claim if all_lean(fact, answers, answer, not passes)
+      and could_give(case, limits, fact, answers, passes) {
+    could_give(case, limits, fact, Estimate.exactly(answer), passes)
+  }
+
+  prove every real: Truth {
+    if all_lean(fact, answers, answer, not passes)
+        and could_be(case, real)
+        and answer_is_in(real, fact, answers)
+        and qualifies(real, limits) == passes {
+      could_give(case, limits, fact, Estimate.exactly(answer), passes)
+    }
+  } by {
+    any_answer_can_happen(case, real, fact, answer)
+    verdict_carries_over(case, limits, real, fact, answers, answer)
+  }
+}
+
+pub proof fn deciding_answer_is_in_a_run(
+  case: Case,
+  limits: [Natural],
+  fact: Fact,
+  answer: Natural,
+) {
+  require is_open(case, fact) and allows(known_of(case, fact), answer)
+  require would_decide(case, limits, fact, Estimate.exactly(answer))
+
+  spec lower = Estimate { low: known_of(case, fact).low, high: answer }
+  spec higher = Estimate { low: answer, high: known_of(case, fact).high }
+  claim would_decide(case, limits, fact, lower) or would_decide(case, limits, fact, higher)
+
+  run_rules_out(case, limits, fact, lower, answer, true)
+  run_rules_out(case, limits, fact, lower, answer, false)
+  run_rules_out(case, limits, fact, higher, answer, true)
+  run_rules_out(case, limits, fact, higher, answer, false)
+}
