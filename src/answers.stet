@@ -1,7 +1,10 @@
 // Shows that an answer which decides a case is part of a run of such answers, from one end of the
 // fact's range. That's why questions.stet can search from the ends. None of this is compiled.
 import ./case { Case, Estimate, Natural }
-import ./questions { Fact, answer_is_in, could_give, is_open, known_of, would_decide }
+import ./questions {
+  Fact, Question, answer_is_in, could_give, is_decisive, names, is_open, known_of, would_decide,
+}
+import ./screening { Verdict }
 import ./truth {
   TrueEntry, TruePerson, Truth, allows, could_be, entries_allow, in_a_year, is_member, member_count,
   members_income, person_allows, qualifies, true_total,
@@ -141,4 +144,61 @@ pub proof fn deciding_answer_is_in_a_run(
   run_rules_out(case, limits, fact, lower, answer, false)
   run_rules_out(case, limits, fact, higher, answer, true)
   run_rules_out(case, limits, fact, higher, answer, false)
+}
+
+proof fn possible_answer_is_in_range(
+  case: Case,
+  limits: [Natural],
+  fact: Fact,
+  answer: Natural,
+  passes: Bool,
+) {
+  require is_open(case, fact) and could_give(case, limits, fact, Estimate.exactly(answer), passes)
+
+  claim allows(known_of(case, fact), answer)
+}
+
+// The two runs have different verdicts, so they can't overlap, and they leave no answer between
+// them.
+pub proof fn decisive_fact_settles(case: Case, limits: [Natural], question: Question) {
+  require is_open(case, question.fact)
+  require question.is_complete(case, limits) and question.runs_from_the_ends(case)
+  require every real: Truth {
+    if could_be(case, real) { question.is_right_for(real, limits) }
+  }
+
+  claim if is_decisive(case, limits, question.fact) { question.power() == :settles }
+
+  fact = question.fact
+  if is_decisive(case, limits, fact) {
+    prove every answer: Natural {
+      every passes: Bool {
+        if could_give(case, limits, fact, Estimate.exactly(answer), passes) {
+          verdict: Verdict = if passes { :eligible } else { :ineligible }
+          question.if_low?.verdict == verdict or question.if_high?.verdict == verdict
+        }
+      }
+    } by {
+      possible_answer_is_in_range(case, limits, fact, answer, passes)
+      prove names(question.if_low, answer) or names(question.if_high, answer)
+    }
+
+    prove question.if_low is some(low)
+      and question.if_high is some(high)
+      and low.verdict != high.verdict
+    if question.if_low is some(low)
+        and question.if_high is some(high)
+        and low.answers.high is some(last) {
+      first = high.answers.low
+      prove every real: Truth {
+        if could_be(case, real) { last < first }
+      } by {
+        any_answer_can_happen(case, real, fact, first)
+        prove question.is_right_for(with_answer(real, fact, first), limits)
+      }
+
+      prove would_decide(case, limits, fact, Estimate.exactly(last + 1))
+      prove names(question.if_low, last + 1) or names(question.if_high, last + 1)
+    }
+  }
 }

@@ -2,7 +2,7 @@
 //
 // An answer is tried by screening the case again with that fact narrowed, so there's no second copy
 // of the rules here.
-import ./answers { deciding_answer_is_in_a_run }
+import ./answers { deciding_answer_is_in_a_run, decisive_fact_settles }
 import ./case { Case, Entry, Estimate, Natural }
 import ./screening { Verdict }
 import ./truth {
@@ -28,6 +28,8 @@ pub data Question { fact: Fact, if_low: Outcome?, if_high: Outcome? }
 pub type Power = settles | may_settle | not_alone
 
 pub fn Question.power(self) -> Power {
+  claim (result == :not_alone) == (@if_low is none and @if_high is none)
+
   if @if_low is some(low) and @if_high is some(high) and low.answers.high == high.answers.low - 1 {
     return :settles
   }
@@ -124,7 +126,7 @@ pub spec fn would_decide(case: Case, limits: [Natural], fact: Fact, answers: Est
     and could_give(case, limits, fact, answers, false))
 }
 
-spec fn names(promise: Outcome?, answer: Int) -> Bool {
+pub spec fn names(promise: Outcome?, answer: Int) -> Bool {
   promise is some(outcome) and allows(outcome.answers, answer)
 }
 
@@ -136,6 +138,32 @@ pub spec fn Question.is_complete(self, case: Case, limits: [Natural]) -> Bool {
       names(@if_low, answer) or names(@if_high, answer)
     }
   }
+}
+
+// The report says "at most" of `if_low` and "at least" of `if_high`, and gives no other end.
+pub spec fn Question.runs_from_the_ends(self, case: Case) -> Bool {
+  open = known_of(case, @fact)
+  (if @if_low is some(low) {
+    low.answers.low == open.low and low.answers.high is not none and is_within(low.answers, open)
+  } else {
+    true
+  })
+    and if @if_high is some(high) {
+      high.answers.high == open.high and is_within(high.answers, open)
+    } else {
+      true
+    }
+}
+
+// Every answer that a file can hold would decide the case, some one way and some the other.
+pub spec fn is_decisive(case: Case, limits: [Natural], fact: Fact) -> Bool {
+  (every answer: Natural { would_decide(case, limits, fact, Estimate.exactly(answer)) })
+    and (any answer: Natural {
+      could_give(case, limits, fact, Estimate.exactly(answer), true)
+    })
+    and any answer: Natural {
+      could_give(case, limits, fact, Estimate.exactly(answer), false)
+    }
 }
 
 spec fn is_within(answers: Estimate, open: Estimate) -> Bool {
@@ -258,7 +286,12 @@ fn part_of(open: Estimate, end: End, cut: Natural) -> Estimate {
 }
 
 spec fn reaches(answers: Estimate, open: Estimate, end: End) -> Bool {
-  if end == :lowest { answers.low == open.low } else { answers.high == open.high }
+  is_within(answers, open)
+    and if end == :lowest {
+      answers.low == open.low and answers.high is not none
+    } else {
+      answers.high == open.high
+    }
 }
 
 // The same answers as `part_of`, for a cut that's in the fact's range.
@@ -328,7 +361,8 @@ fn widest_outcome(case: Case, limits: [Natural], fact: Fact, end: End) -> Outcom
 fn question_about(case: Case, limits: [Natural], fact: Fact) -> Question {
   proved require is_open(case, fact)
 
-  claim result.fact == fact and result.is_complete(case, limits)
+  claim result.fact == fact and result.is_complete(case, limits) and result.runs_from_the_ends(case)
+  claim if is_decisive(case, limits, fact) { result.power() == :settles }
   claim every real: Truth {
     if could_be(case, real) { result.is_right_for(real, limits) }
   }
@@ -343,11 +377,14 @@ fn question_about(case: Case, limits: [Natural], fact: Fact) -> Question {
     deciding_answer_is_in_a_run(case, limits, fact, answer)
   }
 
-  Question {
+  question = Question {
     fact,
     if_low: widest_outcome(case, limits, fact, :lowest),
     if_high: widest_outcome(case, limits, fact, :highest),
   }
+
+  proof decisive_fact_settles(case, limits, question)
+  question
 }
 
 // Returns a question for each open fact, the most useful first, or none for a case that's decided.
@@ -364,7 +401,17 @@ pub fn to_settle(case: Case, limits: [Natural]) -> List<Question> {
   // count.
   claim every question in result { is_open(case, question.fact) }
 
-  claim every question in result { question.is_complete(case, limits) }
+  claim every question in result {
+    question.is_complete(case, limits) and question.runs_from_the_ends(case)
+  }
+
+  // A fact that settles the case is said to, and the first question is about such a fact.
+  claim every fact: Fact {
+    if is_open(case, fact) and is_decisive(case, limits, fact) {
+      (any question in result { question.fact == fact and question.power() == :settles })
+        and result[0].power() == :settles
+    }
+  }
 
   // A case that could go either way always has something to ask, and no open fact is left out.
   claim result.is_empty() == not (could_qualify(case, limits) and could_be_over(case, limits))
