@@ -5,6 +5,11 @@
 import json { Node }
 import unicode
 import ./case { Case, Entry, Estimate, Frequency, Natural, Person, Relationship, Weeks }
+import ./form {
+  has_no_top, is_case_in, is_person_in, item_count, leaves_out_a_payment, leaves_out_an_amount,
+  leaves_out_a_deduction, leaves_out_income,
+}
+import ./truth { has_missing }
 
 const most_nights = 366
 
@@ -16,9 +21,24 @@ table Deduction  | label: Str {
 }
 
 pub fn read_cases(source: [u8]) -> List<Case> {
+  // Just what the file leaves out is missing, and just those whom it marks are opposing parties.
+  claim if succeeds and json.parse(source) returns file and file.is_fully_parsed() {
+    result.size == item_count(file.root())
+      and every k, case in result { is_case_in(file.root().item(k), case) }
+  }
+
+  claim if succeeds {
+    every case in result { are_apart(case.name, case.people) }
+  }
+
   document = json.parse(source)
   var cases = List<Case>(), ids = Set<Text>()
-  for node in document.root().items() {
+  for at, node in items_of(document.root()) {
+    invariant cases.size == at and every case in cases { are_apart(case.name, case.people) }
+    invariant if document.is_fully_parsed() {
+      every k, case in cases { is_case_in(document.root().item(k), case) }
+    }
+
     case = read_case(node)
     if not ids.add(case.id) { fail node.at("id").error("is another applicant's too") }
     cases.push(case)
@@ -42,14 +62,34 @@ fn name_key(name: Str) -> Text {
   unicode.name_key(unicode.words(plain).join(" "))
 }
 
+spec fn are_apart(applicant: Str, people: [Person]) -> Bool {
+  every i, person in people {
+    name_key(person.name) != name_key(applicant)
+      and every earlier in people[..i] { name_key(earlier.name) != name_key(person.name) }
+  }
+}
+
 fn read_case(node: Node) -> Case {
+  claim if succeeds and node.is_in_fully_parsed_doc() { is_case_in(node, result) }
+  claim if succeeds { are_apart(result.name, result.people) }
+
   node.deny_unknown_names(["id", "name", "income", "people", "deductions"])
   id = read_words(node.at("id"))
   name = read_words(node.at("name"))
 
   // Someone who's listed twice could be the opposing party once, and still be counted.
   var people = List<Person>(), names = Set.of([name_key(name)])
-  for listed in node.at("people").items() {
+  for at, listed in items_of(node.at("people")) {
+    invariant people.size == at
+      and if node.is_in_fully_parsed_doc() {
+        every k, each in people { is_person_in(node.at("people").item(k), each) }
+      } else {
+        true
+      }
+
+    invariant names.has(name_key(name)) and every each in people { names.has(name_key(each.name)) }
+    invariant are_apart(name, people)
+
     person = read_person(listed)
     if not names.add(name_key(person.name)) {
       fail listed.at("name").error("is already listed in this case")
@@ -63,6 +103,8 @@ fn read_case(node: Node) -> Case {
 }
 
 fn read_person(node: Node) -> Person {
+  claim if succeeds and node.is_in_fully_parsed_doc() { is_person_in(node, result) }
+
   node.deny_unknown_names(["name", "relationship", "opposing_party", "nights", "income"])
   opposing = node.at("opposing_party")
   nights = read_estimate(node.at("nights"), count => count.int(0, most_nights))
@@ -82,10 +124,18 @@ fn unasked(label: Str) -> List<Entry> {
 }
 
 fn read_income(node: Node) -> List<Entry> {
+  claim if succeeds and node.is_in_fully_parsed_doc() {
+    has_missing(result) == leaves_out_income(node)
+  }
+
   if not node.has_value() { return unasked("total income") }
 
   var entries = List<Entry>()
-  for source in node.items() {
+  for at, source in items_of(node) {
+    invariant if node.is_in_fully_parsed_doc() {
+      has_missing(entries) == any k in 0..at { leaves_out_an_amount(node.item(k)) }
+    }
+
     if source.get("payments") is none and source.get("weeks") is none {
       source.deny_unknown_names(["source", "amount", "per"])
       entries.push(read_regular(source, read_words(source.at("source"))))
@@ -98,17 +148,31 @@ fn read_income(node: Node) -> List<Entry> {
 }
 
 fn read_deductions(node: Node) -> List<Entry> {
+  claim if succeeds and node.is_in_fully_parsed_doc() {
+    has_missing(result) == leaves_out_a_deduction(node)
+  }
+
   if not node.has_value() { return unasked("total deductions") }
 
-  node.list(f: cost => {
-    cost.deny_unknown_names(["kind", "amount", "per"])
-    kind = Deduction.from_name(cost.at("kind").text()) else fail cost.at("kind")
-      .error("must be child_support, dependent_care, medical or work_expenses")
-    read_regular(cost, kind.label)
-  })
+  node.list(f: cost => read_deduction(cost))
+}
+
+fn read_deduction(node: Node) -> Entry {
+  claim if succeeds {
+    (result.amount.high is none) == has_no_top(node.at("amount"))
+  }
+
+  node.deny_unknown_names(["kind", "amount", "per"])
+  kind = Deduction.from_name(node.at("kind").text()) else fail node.at("kind")
+    .error("must be child_support, dependent_care, medical or work_expenses")
+  read_regular(node, kind.label)
 }
 
 fn read_regular(node: Node, label: Str) -> Entry {
+  claim if succeeds {
+    (result.amount.high is none) == has_no_top(node.at("amount"))
+  }
+
   frequency = Frequency.from_name(node.at("per").text())
     else fail node.at("per").error("must be week, two_weeks, half_month, month or year")
   Entry { label, amount: read_dollars(node.at("amount")), period: :regular(frequency) }
@@ -116,6 +180,10 @@ fn read_regular(node: Node, label: Str) -> Entry {
 
 // An empty list of payments is refused, since it may be a form that was never filled in.
 fn read_irregular(node: Node) -> List<Entry> {
+  claim if succeeds and node.is_in_fully_parsed_doc() {
+    has_missing(result) == leaves_out_a_payment(node) and node.get("payments") is not none
+  }
+
   node.deny_unknown_names(["source", "payments", "weeks"])
   source = read_words(node.at("source"))
   weeks: Weeks = plain_number(node.at("weeks")).int(min: 1)
@@ -126,6 +194,8 @@ fn read_irregular(node: Node) -> List<Entry> {
 }
 
 fn read_dollars(node: Node) -> Estimate {
+  claim if succeeds { (result.high is none) == has_no_top(node) }
+
   read_estimate(node, dollars => plain_number(dollars).decimal(0, Int.max_value(), places: 2))
 }
 
@@ -147,6 +217,14 @@ fn read_estimate(node: Node, read_number: fn(Node) -> Natural fails json.Error) 
   high = read_number(node.at("high"))
   if high < low { fail node.at("high").error("is less than low") }
   Estimate { low, high }
+}
+
+fn items_of(list: Node) -> List<Node> {
+  claim if succeeds and list.is_in_fully_parsed_doc() {
+    result.size == item_count(list) and every k, item in result { identical(item, list.item(k)) }
+  }
+
+  list.items().list()
 }
 
 fn read_words(node: Node) -> Text {
