@@ -1,5 +1,6 @@
 // These tests run the real main, and the real Python module, on a simulated machine.
 import server/scenarios { CommandResult, run_command, write_file }
+import ./invented { Office }
 
 const sample_limits: Str = embed "../samples/limits.csv"
 const sample_applicants: Str = embed "../samples/applicants.json"
@@ -89,5 +90,42 @@ test "no figure that's printed depends on the opposing party's income" with scen
     write_file("richer", sample_applicants.replace("64000", "99000"))
     printed = run_command("limits applicants{options}")
     expect printed.exit_code == 0 and run_command("limits richer{options}") == printed
+  })
+}
+
+fn with_office(office: Office, scene: fn()) {
+  with_samples(() => {
+    write_file("limits", office.limits_csv())
+    write_file("applicants", office.applicants_json())
+    scene()
+  })
+}
+
+// The old screener counts any opposing party who stays a night, so both worlds are too rich for it.
+fn with_opposing_income(take office: Office, theirs: Office) -> Office {
+  for at, edit applicant in office.applicants {
+    for edit person in applicant.people {
+      if person.opposing_party != true { continue }
+
+      salary = invented.Line.regular("salary", :exactly(90_000_000 + at), "year")
+      person.income = (theirs.applicants[at].income else []) + [salary]
+    }
+  }
+
+  office
+}
+
+test "whatever the case, nothing that's printed depends on the opposing party's income" (
+  seeds: [u32; 3],
+) with scenarios {
+  office = invented.office(seeds[0], 8)
+  first = with_opposing_income(office, invented.office(seeds[1], 8))
+  second = with_opposing_income(office, invented.office(seeds[2], 8))
+  with_office(first, () => {
+    write_file("second", second.applicants_json())
+    for options in [""] + office.applicants.map(applicant => " --explain {applicant.id}") {
+      printed = run_command("limits applicants{options}")
+      expect printed.exit_code == 0 and run_command("limits second{options}") == printed
+    }
   })
 }

@@ -1,0 +1,191 @@
+// Invents an office's limits and its applicants, and writes them as the two files. They use every
+// part of README.md's format, and none of the program's types. Amounts are in cents.
+import json
+import random { Rng }
+
+// A number as a caseworker gave it.
+pub type Typed = left_out | null | exactly(Int) | range(Int?, Int?)
+
+pub type Line =
+  | regular(source: Text, amount: Typed, per: Text)
+  | irregular(source: Text, payments: List<Typed>, weeks: Int)
+
+pub data Other {
+  name: Text,
+  relationship: Text,
+  opposing_party: Bool?,
+  nights: Typed,
+  income: List<Line>?,
+}
+
+// A deduction's `source` is its kind.
+pub data Applicant {
+  id: Text,
+  name: Text,
+  income: List<Line>?,
+  people: List<Other>,
+  deductions: List<Line>?,
+}
+
+pub data Office { by_size: List<Int>, additional: Int, applicants: List<Applicant> }
+
+fn pick<T: Copy>(edit rng: Rng, choices: [T]) -> T { choices[rng.below(choices.size)] }
+
+// Most are round, or a cent more, so that totals often land right on a limit or just over it.
+fn cents(edit rng: Rng, most: Int) -> Int {
+  if rng.chance(0.3) {
+    rng.below(most)
+  } else {
+    rng.below(6) * most / 5 + pick(edit rng, [0, 0, 1])
+  }
+}
+
+fn typed(edit rng: Rng, a: Int, b: Int) -> Typed {
+  match rng.below(16) {
+    0 => :left_out
+    1 => :null
+    2 => :range(a, none)
+    3 => :range(none, a)
+    4 => :range(none, none)
+    5..=7 => :range(min(a, b), max(a, b))
+    else => :exactly(a)
+  }
+}
+
+fn amount(edit rng: Rng, most: Int) -> Typed {
+  a = cents(edit rng, most)
+  b = cents(edit rng, most)
+  typed(edit rng, a, b)
+}
+
+fn regular(edit rng: Rng, source: Str, most_a_month: Int) -> Line {
+  per = pick(edit rng, ["week", "two_weeks", "half_month", "month", "month", "year"])
+  most = match per {
+    "week" => most_a_month / 4
+    "month" => most_a_month
+    "year" => most_a_month * 12
+    else => most_a_month / 2
+  }
+
+  :regular(source, amount(edit rng, most), per)
+}
+
+fn income(edit rng: Rng) -> List<Line>? {
+  if rng.chance(0.08) { return none }
+
+  List.filled_by(pick(edit rng, [0, 1, 1, 2, 3]), at => {
+    source = "job {at + 1}"
+    if rng.chance(0.8) { return regular(edit rng, source, 100_000) }
+
+    payments = List.filled_by(1 + rng.below(3), _ => amount(edit rng, 50_000))
+    Line.irregular(source, payments, pick(edit rng, [1, 3, 4, 13]))
+  })
+}
+
+fn deductions(edit rng: Rng) -> List<Line>? {
+  if rng.chance(0.08) { return none }
+
+  kinds = ["child_support", "dependent_care", "medical", "work_expenses"]
+  rng.sample(kinds, rng.below(4)).map(kind => regular(edit rng, kind, 50_000))
+}
+
+fn other(edit rng: Rng, name: Str) -> Other {
+  nights = [0, 1, 181, 182, 183, 365, 366]
+  a = pick(edit rng, nights)
+  b = pick(edit rng, nights)
+  Other {
+    name,
+    relationship: pick(edit rng, ["partner", "child", "dependent", "other"]),
+    opposing_party: if rng.chance(0.4) { rng.chance(0.5) } else { none },
+    nights: typed(edit rng, a, b),
+    income: income(edit rng),
+  }
+}
+
+// The limits needn't rise, and the table may be shorter than a household.
+pub fn office(seed: Int, applicants: Size) -> Office {
+  var rng = random.new(seed)
+  Office {
+    by_size: List.filled_by(
+      1 + rng.below(4),
+      at => 60_000 + at * 40_000 + cents(edit rng, 100_000),
+    ),
+    additional: cents(edit rng, 100_000),
+    applicants: List.filled_by(applicants, number => Applicant {
+      id: "A{number}",
+      name: "Ann {number}",
+      income: income(edit rng),
+      people: List.filled_by(rng.below(5), at => other(edit rng, "Kim {at}")),
+      deductions: deductions(edit rng),
+    }),
+  }
+}
+
+fn plain_dollars(in_cents: Int) -> Text {
+  if in_cents % 100 == 0 {
+    "{in_cents / 100}"
+  } else {
+    "{in_cents / 100}.{(in_cents % 100).zero_pad(2)}"
+  }
+}
+
+pub fn Office.limits_csv(self) -> Text {
+  var csv = "household_size,monthly_limit\n"
+  for at, limit in @by_size { csv.add("{at + 1},{plain_dollars(limit)}\n") }
+  "{csv}additional,{plain_dollars(@additional)}\n"
+}
+
+// A field with no value is left out.
+fn object(fields: [(Str, Text?)]) -> Text {
+  var written = json.object()
+  for (name, value) in fields {
+    if value is some(text) { written = written.raw(name, text) }
+  }
+
+  written.finish()
+}
+
+fn Typed.json(self, write: fn(Int) -> Text) -> Text? {
+  match self {
+    :left_out => none
+    :null => "null"
+    :exactly(number) => write(number)
+    :range(low, high) =>
+      object([("low", low.map(n => write(n))), ("high", high.map(n => write(n)))])
+  }
+}
+
+fn lines_json(lines: List<Line>?, label: Str) -> Text? {
+  json.raw_list((try lines).map(line => match line {
+    :regular(source, given, per) => object([
+      (label, json.quote(source)),
+      ("amount", given.json(plain_dollars)),
+      ("per", json.quote(per)),
+    ])
+    :irregular(source, payments, weeks) => object([
+      (label, json.quote(source)),
+      ("payments", json.raw_list(payments.map(paid => paid.json(plain_dollars) else "null"))),
+      ("weeks", "{weeks}"),
+    ])
+  }))
+}
+
+fn Other.json(self) -> Text {
+  object([
+    ("name", json.quote(@name)),
+    ("relationship", json.quote(@relationship)),
+    ("opposing_party", @opposing_party.map(flag => "{flag}")),
+    ("nights", @nights.json(count => "{count}")),
+    ("income", lines_json(@income, "source")),
+  ])
+}
+
+pub fn Office.applicants_json(self) -> Text {
+  json.raw_list(@applicants.map(applicant => object([
+    ("id", json.quote(applicant.id)),
+    ("name", json.quote(applicant.name)),
+    ("income", lines_json(applicant.income, "source")),
+    ("people", json.raw_list(applicant.people.map(person => person.json()))),
+    ("deductions", lines_json(applicant.deductions, "kind") else "null"),
+  ])))
+}
