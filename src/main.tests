@@ -1,5 +1,6 @@
 // These tests run the real main, and the real Python module, on a simulated machine.
 import server/scenarios { CommandResult, run_command, write_file }
+import ./by_hand
 import ./invented { Office }
 
 const sample_limits: Str = embed "../samples/limits.csv"
@@ -98,6 +99,53 @@ fn with_office(office: Office, scene: fn()) {
     write_file("limits", office.limits_csv())
     write_file("applicants", office.applicants_json())
     scene()
+  })
+}
+
+test "every printed line is the one that's worked out by hand" (seed: u32) with scenarios {
+  office = invented.office(seed, 6)
+  with_office(office, () => {
+    expect run_command("limits applicants") == CommandResult { stdout: by_hand.summary(office) }
+    for applicant in office.applicants {
+      expect run_command("limits applicants --explain {applicant.id}")
+        == CommandResult { stdout: by_hand.working(office, applicant) }
+    }
+  })
+}
+
+// If the invented cases stopped reaching some kind of line, the test above would still pass.
+test "a large invented caseload has every kind of line, and each is right" with scenarios {
+  office = invented.office(1, 200)
+  expected = by_hand.summary(office)
+  for words in [
+    " eligible *",
+    "ineligible *",
+    "undecided *",
+    " or more",
+    " to $",
+    "unknown",
+    "Settles it",
+    "May settle it",
+    "Not enough alone",
+    " eligible if at most $",
+    " eligible if at least $",
+    "ineligible if at most $",
+    "ineligible if at least $",
+    "at most 181 a year",
+    "at least 182 a year",
+    ", payment 2",
+    "total income",
+    "total deductions",
+    " a week",
+    " every two weeks",
+    " twice a month",
+    " a month",
+  ] {
+    expect expected.contains(words)
+  }
+
+  with_office(office, () => {
+    expect run_command("limits applicants") == CommandResult { stdout: expected }
   })
 }
 

@@ -1,0 +1,320 @@
+// Works out the whole report for an invented office the slow way, from README.md and NOTES.md. It
+// shares no code with the program, or with the old screener. Amounts are in cents.
+import unicode
+import ./invented { Applicant, Line, Office, Other, Typed }
+
+type Kind = income | deduction | nights
+
+// One number on the form. `person` is none for the applicant's own, and for a deduction.
+data Blank {
+  kind: Kind,
+  person: Int?,
+  label: Text,
+  low: Int,
+  high: Int?,
+  per: Text,  // A frequency, or "payment".
+  weeks: Int = 1,
+}
+
+// `endless` stands for no top, and `far` for an answer past every threshold.
+const endless = 1_000_000_000_000_000
+const far = 1_000_000_000
+
+// The times a year, the old screener's times in twelve four-week months, and the report's words.
+table frequency(per: Str) -> (Int, Int, Str) {
+  "week"       => (52, 48, " a week")
+  "two_weeks"  => (26, 24, " every two weeks")
+  "half_month" => (24, 24, " twice a month")
+  "month"      => (12, 12, " a month")
+  "year"       => (1, 1, " a year")
+  else         => (52, 48, "")
+}
+
+table deduction_label(kind: Str) -> Str {
+  "child_support"  => "child support paid"
+  "dependent_care" => "dependent care"
+  "medical"        => "medical costs"
+  else             => "work expenses"
+}
+
+fn ends(given: Typed) -> (Int?, Int?) {
+  match given {
+    :left_out | :null => (none, none)
+    :exactly(number) => (number, number)
+    :range(low, high) => (low, high)
+  }
+}
+
+// Each amount in a list, with its label, its frequency and its weeks.
+fn amounts(lines: [Line]) -> List<(Text, Typed, Text, Int)> {
+  var found = List<(Text, Typed, Text, Int)>()
+  for line in lines {
+    match line {
+      :regular(source, given, per) => found.push((source, given, per, 1))
+      :irregular(source, payments, weeks) => for at, given in payments {
+        found.push(("{source}, payment {at + 1}", given, "payment", weeks))
+      }
+    }
+  }
+
+  found
+}
+
+fn blanks_in(listed: List<Line>?, kind: Kind, person: Int?) -> List<Blank> {
+  total = if kind == :income { "total income" } else { "total deductions" }
+  lines =
+    listed else return [Blank { kind, person, label: total, low: 0, high: none, per: "month" }]
+  amounts(lines).map(((source, given, per, weeks)) => {
+    label: Text = if kind == :income { source } else { deduction_label(source) }
+    Blank { kind, person, label, low: ends(given).0 else 0, high: ends(given).1, per, weeks }
+  })
+}
+
+fn standing(person: Other) -> Str {
+  (fewest, most) = ends(person.nights)
+  if person.opposing_party == true { return "not counted, as the opposing party" }
+  if person.relationship == "other" { return "not counted, as neither family nor a dependent" }
+  if (most else 366) < 182 {
+    return "not counted, as living elsewhere for most of the year"
+  }
+
+  if (fewest else 0) < 182 { "may be in the household" } else { "in the household" }
+}
+
+// All the numbers that could count, in the form's order.
+fn blanks_of(applicant: Applicant) -> List<Blank> {
+  var blanks = blanks_in(applicant.income, :income, none)
+  for at, person in applicant.people {
+    if standing(person).starts_with("not counted") { continue }
+
+    (low, high) = ends(person.nights)
+    label = "nights in the home"
+    blanks.push(Blank {
+      kind: :nights,
+      person: at,
+      label,
+      low: low else 0,
+      high: high else 366,
+      per: "",
+    })
+
+    blanks.append(blanks_in(person.income, :income, at))
+  }
+
+  blanks + blanks_in(applicant.deductions, :deduction, none)
+}
+
+fn Blank.yearly(self) -> (Int, Int) {
+  times = frequency(@per).0
+  (@low * times / @weeks, @high.map(high => high * times / @weeks) else endless)
+}
+
+fn Office.limit(self, size: Int) -> Int {
+  var limit = 0
+  for at in 0..size { limit = @by_size.get(at) else (limit + @additional) }
+  limit
+}
+
+// The least and most countable yearly income at one size.
+data Row { size: Int, least: Int, most: Int }
+
+// Tries every household that the nights allow.
+fn rows_of(blanks: [Blank]) -> List<Row> {
+  var households: List<List<Int>> = [[]]
+  for blank in blanks {
+    if blank.kind != :nights { continue }
+
+    joined = households.map(members => members + [blank.person else panic("nights are someone's")])
+    if blank.low >= 182 { households.clear() }
+    if (blank.high else 366) >= 182 { households.append(joined) }
+  }
+
+  var rows = List<Row>()
+  for members in households {
+    var least = 0, most = 0
+    for blank in blanks {
+      if blank.kind == :nights or (blank.person is some(at) and not members.has(at)) { continue }
+
+      (low, high) = blank.yearly()
+      least += if blank.kind == :income { low } else { -high }
+      most += if blank.kind == :income { high } else { -low }
+    }
+
+    rows.push(Row { size: 1 + members.size, least: max(least, 0), most: max(most, 0) })
+  }
+
+  rows.sorted_by(row => row.size)
+}
+
+fn verdict(office: Office, blanks: [Blank]) -> Text {
+  rows = rows_of(blanks)
+  if rows.all(row => row.most <= office.limit(row.size) * 12) { return "eligible" }
+  if rows.all(row => row.least > office.limit(row.size) * 12) { "ineligible" } else { "undecided" }
+}
+
+// The old screener's size and monthly income. A range is its middle, so sums are kept doubled, and
+// in parts that each of the invented `weeks` divides.
+fn old_figures(applicant: Applicant) -> (Int, Int) {
+  staying = applicant.people.filter(person => person.nights != :exactly(0))
+  lines = (applicant.income else []) + staying.flat_map(person => person.income else [])
+  parts = amounts(lines).sum(((_, given, per, weeks)) => {
+    (low, high) = ends(given)
+    ((low else high else 0) + (high else low else 0)) * frequency(per).1 * (156 / weeks)
+  })
+
+  (1 + staying.size, parts / (2 * 12 * 156))
+}
+
+fn old_verdict(office: Office, applicant: Applicant) -> Text {
+  (size, income) = old_figures(applicant)
+  if income <= office.limit(size) { "eligible" } else { "ineligible" }
+}
+
+fn dollars(cents: Int) -> Text { "${(cents / 100).with_commas()}.{(cents % 100).zero_pad(2)}" }
+
+fn monthly(least: Int, most: Int) -> Text {
+  low = dollars(least.ceil_div(12))
+  if most > endless / 2 {
+    return if least == 0 { "unknown" } else { "{low} or more" }
+  }
+
+  if most == least { low } else { "{low} to {dollars(most.ceil_div(12))}" }
+}
+
+// Each size, with its income and its limit as they're printed.
+fn printed_rows(office: Office, blanks: [Blank]) -> List<List<Text>> {
+  rows = rows_of(blanks)
+  var printed = List<List<Text>>()
+  for size in rows[0].size..=rows[rows.size - 1].size {
+    alike = rows.filter(row => row.size == size)
+    least = alike.map(row => row.least).sorted()[0]
+    most = alike.map(row => row.most).sorted()[alike.size - 1]
+    printed.push(["{size}", monthly(least, most), dollars(office.limit(size))])
+  }
+
+  printed
+}
+
+fn verdict_if(office: Office, take blanks: List<Blank>, at: Int, answer: Int) -> Text {
+  blanks[at].low = answer
+  blanks[at].high = answer
+  verdict(office, blanks)
+}
+
+// The verdict that the answer `from` gives, and the last answer on the way to `to` that gives it.
+fn threshold(office: Office, blanks: List<Blank>, at: Int, from: Int, to: Int) -> (Text, Int)? {
+  given = verdict_if(office, blanks, at, from)
+  if given == "undecided" { return none }
+
+  step = (to - from).sign()
+  var last = from
+  for bit in reverse 0..31 {
+    further = last + step * (1 << bit)
+    if (to - further) * step >= 0 and verdict_if(office, blanks, at, further) == given {
+      last = further
+    }
+  }
+
+  (given, last)
+}
+
+fn Blank.answer(self, number: Int) -> Text {
+  if @kind == :nights { "{number} a year" } else { dollars(number) + frequency(@per).2 }
+}
+
+fn questions(office: Office, applicant: Applicant) -> Text {
+  blanks = blanks_of(applicant)
+  if verdict(office, blanks) != "undecided" { return "" }
+
+  var settling = "", helping = "", others = ""
+  for at, blank in blanks {
+    if blank.high == blank.low or (blank.kind == :nights and blank.low >= 182) { continue }
+
+    owner = if blank.person is some(person) {
+      applicant.people[person].name
+    } else {
+      applicant.name
+    }
+
+    var text = if blank.kind == :deduction {
+      "{blank.label}\n"
+    } else {
+      "{owner}'s {blank.label}\n"
+    }
+
+    lower = threshold(office, blanks, at, blank.low, blank.high else far)
+    upper = threshold(office, blanks, at, blank.high else far, blank.low)
+    if lower is some((given, last)) { text.add("    {given} if at most {blank.answer(last)}\n") }
+    if upper is some((given, first)) { text.add("    {given} if at least {blank.answer(first)}\n") }
+    match (lower, upper) {
+      (some((_, last)), some((_, first))) if first == last + 1 =>
+        settling.add("  Settles it: {text}")
+      (none, none) => others.add("  Not enough alone: {text}")
+      else => helping.add("  May settle it: {text}")
+    }
+  }
+
+  settling + helping + others
+}
+
+pub fn summary(office: Office) -> Text {
+  var cells: List<List<Text>> = [["ID", "Name", "Old", "New", "Size", "Monthly income", "Limit"]]
+  var changes = List<Text>(), to_ask = ""
+  for applicant in office.applicants {
+    before = old_verdict(office, applicant)
+    now = verdict(office, blanks_of(applicant))
+    var who: List<Text> = [
+      applicant.id,
+      applicant.name,
+      before,
+      if now == before { now } else { "{now} *" },
+    ]
+    for row in printed_rows(office, blanks_of(applicant)) {
+      cells.push(who + row)
+      who = ["", "", "", ""]
+    }
+
+    if now != before { changes.push(now) }
+    if now == "undecided" {
+      to_ask.add("\n{applicant.id} {applicant.name} is undecided.\n{questions(office, applicant)}")
+    }
+  }
+
+  counts = ["eligible", "ineligible", "undecided"].map(
+    now => "{changes.count(each => each == now)} to {now}"
+  )
+  unicode.format_table(cells, [:left, :left, :left, :left, :right, :right, :right])
+    + "\n* Changed for {changes.size} of {office.applicants.size}: {counts.join(", ")}.\n{to_ask}"
+}
+
+fn amount_lines(blanks: [Blank], kind: Kind, person: Int?) -> Text {
+  theirs = blanks.filter(blank => blank.kind == kind and blank.person == person)
+  theirs.map(blank => "    {blank.label}: {monthly(blank.yearly().0, blank.yearly().1)}\n").join("")
+}
+
+pub fn working(office: Office, applicant: Applicant) -> Text {
+  blanks = blanks_of(applicant)
+  var text = "{applicant.id} {applicant.name}, in dollars a month\n"
+  text.add("  {applicant.name}: the applicant\n{amount_lines(blanks, :income, none)}")
+  for at, person in applicant.people {
+    text.add("  {person.name}: {standing(person)}\n{amount_lines(blanks, :income, at)}")
+  }
+
+  deducted = amount_lines(blanks, :deduction, none)
+  if deducted != "" { text.add("  Deductions\n{deducted}") }
+
+  text.add("  New: {verdict(office, blanks)}\n")
+  for row in printed_rows(office, blanks) {
+    text.add("    household of {row[0]}, {row[1]} against {row[2]}\n")
+  }
+
+  text.add("  Old: {old_verdict(office, applicant)}\n")
+  (size, income) = old_figures(applicant)
+  if applicant.people.any(person => person.opposing_party == true) {
+    text.add("    figures withheld, since it doesn't leave out the opposing party\n")
+  } else {
+    text.add("    household of {size}, {dollars(income)} against {dollars(office.limit(size))}\n")
+  }
+
+  text + questions(office, applicant)
+}
