@@ -14,8 +14,14 @@ fn dollars(cents: i128) -> Text {
   "${whole}.{Int(cents % 100).zero_pad(2)}"
 }
 
-// Rounding up makes the figure exceed a monthly limit just when the exact amount does.
-fn monthly_dollars(yearly_cents: i128) -> Text { dollars((yearly_cents + 11) / 12) }
+fn monthly_cents(yearly_cents: i128) -> i128 {
+  // Rounding up makes the figure exceed a monthly limit just when the exact amount does.
+  claim every limit: Natural { (result > limit) == (yearly_cents > limit * 12) }
+
+  (yearly_cents + 11) / 12
+}
+
+fn monthly_dollars(yearly_cents: i128) -> Text { dollars(monthly_cents(yearly_cents)) }
 
 fn monthly_range(yearly: Range) -> Text {
   low = monthly_dollars(yearly.low)

@@ -6,7 +6,9 @@ import ./case { Case, Natural, Person }
 import ./old_screener { OldResult }
 import ./questions { Question }
 import ./screening { Comparison, Verdict }
-import ./truth { Truth, could_be, could_be_over, could_qualify, differ_only_in_opposing_income }
+import ./truth {
+  Truth, could_be, could_be_over, could_qualify, differ_only_in_opposing_income, lacks_income,
+}
 
 pub type Screened {
   pub readonly case: Case,
@@ -42,6 +44,8 @@ pub fn Screened.new(take known: Case, before: OldResult, limits: [Natural]) -> S
   // What's kept for the report is true of the case as it was read.
   claim (result.verdict == :eligible) == not could_be_over(old known, limits)
   claim (result.verdict == :ineligible) == not could_qualify(old known, limits)
+  claim if lacks_income((old known).income, (old known).people) { result.verdict != :eligible }
+  claim result.to_ask.is_empty() == (result.verdict != :undecided)
   claim every question in result.to_ask {
     every real: Truth {
       if could_be(old known, real) { question.is_right_for(real, limits) }
