@@ -95,8 +95,6 @@ proof fn verdict_carries_over(
     :their_income(person, at) => total_follows_an_amount(real.people[person].income, at, answer)
     :deduction(at) => total_follows_an_amount(real.deductions, at, answer)
   }
-
-  prove member_count(with_answer(real, fact, answer).people) == member_count(real.people)
 }
 
 proof fn run_rules_out(
@@ -146,18 +144,6 @@ pub proof fn deciding_answer_is_in_a_run(
   run_rules_out(case, limits, fact, higher, answer, false)
 }
 
-proof fn possible_answer_is_in_range(
-  case: Case,
-  limits: [Natural],
-  fact: Fact,
-  answer: Natural,
-  passes: Bool,
-) {
-  require is_open(case, fact) and could_give(case, limits, fact, Estimate.exactly(answer), passes)
-
-  claim allows(known_of(case, fact), answer)
-}
-
 // The two runs have different verdicts, so they can't overlap, and they leave no answer between
 // them.
 pub proof fn decisive_fact_settles(case: Case, limits: [Natural], question: Question) {
@@ -178,9 +164,6 @@ pub proof fn decisive_fact_settles(case: Case, limits: [Natural], question: Ques
           question.if_low?.verdict == verdict or question.if_high?.verdict == verdict
         }
       }
-    } by {
-      possible_answer_is_in_range(case, limits, fact, answer, passes)
-      prove names(question.if_low, answer) or names(question.if_high, answer)
     }
 
     prove question.if_low is some(low)
@@ -198,7 +181,6 @@ pub proof fn decisive_fact_settles(case: Case, limits: [Natural], question: Ques
       }
 
       prove would_decide(case, limits, fact, Estimate.exactly(last + 1))
-      prove names(question.if_low, last + 1) or names(question.if_high, last + 1)
     }
   }
 }

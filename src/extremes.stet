@@ -82,13 +82,6 @@ spec fn entries_at_end(entries: [Entry], aim: Aim) -> List<TrueEntry> {
   entries.map(entry => entry_at_end(entry, aim))
 }
 
-proof fn entry_reaches_its_end(entry: Entry, aim: Aim) {
-  claim in_a_year(entry_at_end(entry, aim).cents, entry.period) >= 0
-  claim if aim.is_up and entry.amount.high is none {
-    in_a_year(entry_at_end(entry, aim).cents, entry.period) >= aim.plenty
-  }
-}
-
 proof fn entries_reach_their_end(entries: [Entry], range: Range, aim: Aim) {
   require is_total_of(range, entries)
 
@@ -102,8 +95,6 @@ proof fn entries_reach_their_end(entries: [Entry], range: Range, aim: Aim) {
       } else {
         true
       }
-  } by {
-    entry_reaches_its_end(entry, aim)
   }
 }
 
@@ -157,9 +148,6 @@ proof fn people_reach_their_end(people: [Person], shares: [Share], members: Int,
     if shares[last] is :certain(range) | :possible(range) {
       entries_reach_their_end(people[last].income, range, aim)
     }
-
-    prove person_allows(people[last], person_at_end(people[last], is_in, aim))
-    prove is_member(person_at_end(people[last], is_in, aim)) == is_in
   }
 }
 

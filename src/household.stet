@@ -96,6 +96,7 @@ pub fn possibilities(own: Range, shares: [Share]) -> Possibilities {
       if shares_allow(shares, real) { accounts_for(smallest, incomes, own, real[..at]) }
     }
 
+    // Each end of each row is reached by some choice among the people so far.
     invariant every aim: Aim {
       every k, range in incomes { can_reach(range, own, shares[..at], smallest - 1 + k, aim) }
     }

@@ -60,8 +60,6 @@ pub fn total(entries: [Entry]) -> Range {
       if entries_allow(entries, real) { sum.covers(true_total(real[..at])) }
     }
 
-    invariant is_total_of(sum, entries[..at])
-
     sum = sum.plus(yearly(entry))
   }
 

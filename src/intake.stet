@@ -35,9 +35,6 @@ pub fn read_cases(source: [u8]) -> List<Case> {
   var cases = List<Case>(), ids = Set<Text>()
   for at, node in items_of(document.root()) {
     invariant cases.size == at and every case in cases { are_apart(case.name, case.people) }
-    invariant if document.is_fully_parsed() {
-      every k, case in cases { is_case_in(document.root().item(k), case) }
-    }
 
     case = read_case(node)
     if not ids.add(case.id) { fail node.at("id").error("is another applicant's too") }
@@ -88,7 +85,6 @@ fn read_case(node: Node) -> Case {
       }
 
     invariant names.has(name_key(name)) and every each in people { names.has(name_key(each.name)) }
-    invariant are_apart(name, people)
 
     person = read_person(listed)
     if not names.add(name_key(person.name)) {

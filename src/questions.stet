@@ -200,7 +200,6 @@ fn widest_outcome(case: Case, limits: [Natural], fact: Fact, end: End) -> Outcom
   var unsettled: i128 = if end == :lowest { i128(top) + 1 } else { open.low - 1 }
   var widest = try outcome_of(case, limits, fact, part_of(open, end, settled))
   while (unsettled - settled).abs() > 1 {
-    invariant reaches(widest.answers, open, end)
     invariant open.low <= settled <= top and open.low - 1 <= unsettled <= top + 1
     invariant if end == :lowest {
       widest.answers.high == settled and settled < unsettled
