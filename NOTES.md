@@ -16,6 +16,9 @@ SPEC.md gives no policy, so these were decided here. An office should confirm ea
 6. **Which is "the limit" when the household's size is uncertain?** Each size's own. An applicant is
    ineligible if the lowest income at every size is over that size's limit, even where the smaller
    household's income would fit under the larger one's limit.
+7. **Should a question say which of two like-named entries it means?** It doesn't. With two
+   `medical` deductions, or two incomes of one person with the same `source`, the threshold is for
+   the one open entry and not for their total, and only `--explain` shows that there are two.
 
 ## Rules that must always hold
 1. Income that nobody has told us is never taken as zero: I'm not called eligible while the income
@@ -23,9 +26,10 @@ SPEC.md gives no policy, so these were decided here. An office should confirm ea
 2. I'm called ineligible only if even my lowest countable income is over the limit, whoever turns
    out to be in my household.
 3. I'm called eligible only if I'm within the limit however the open facts turn out.
-4. The income of the person I'm up against never counts as mine.
+4. The income of the person I'm up against never counts as mine, and no printed figure depends on it.
 5. I'm left undecided only if the open facts could really go either way.
-6. If the report says that an answer would settle my case, it does.
+6. If the report says that an answer would settle my case, it does. If one answer would settle it,
+   the report says so.
 7. The limit and the old verdict are the ones that the office's old screener gives.
 
 ## Other rules

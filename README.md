@@ -61,19 +61,46 @@ write `[]` to say that there's none.
 [NOTES.md](NOTES.md) has the policy choices that an office should confirm.
 
 ## What's proved, and what's tested
-These are proved for every case as it was read, and any limits. src/truth.stet defines their terms.
-- Nobody is called ineligible who could be within the limit, or eligible who could be over it,
-  however the open facts turn out. The true size and income are in one of the computed rows.
+The proofs hold for any limits, and for runs that finish: none rules out a crash. Their terms are in
+src/form.stet, src/truth.stet and src/promises.stet.
+
+**Reading the applicants**, for a file that's accepted and is nested at most 100 deep:
+- Someone's income, or the deductions, are read as having no top just when the file leaves out the
+  list, an amount, a payment or a range's `high`.
+- Everyone in `people` is kept, and is the opposing party just when the file marks them so.
+- No two names in a case have the same key. Which spellings share a key is only tested.
+
+**The verdict**, for every case as it was read:
+- It's eligible just when the applicant is within the limit however the open facts turn out, and
+  ineligible just when they're over it however those turn out. So it's undecided only if it could go
+  either way.
 - Nobody is called eligible while an income is missing for them or a possible member.
-- The opposing party's income changes neither the new verdict nor its rows. It can still change the
-  *old* verdict, which is one of the faults that the comparison shows.
-- A case whose members and amounts are all known is decided.
-- If the true answer to a question is among those named, the verdict named is the true one. A
-  question that "settles it" names every possible answer.
+- The true size and income are in one of the computed rows, and both ends of each row could happen.
+  Rounding a figure up to a month's cents never moves it across a limit.
+
+**The questions**, before they're put in words:
+- An undecided case has at least one, and one for every open fact that could count. None is about
+  the opposing party, or anyone else who can't be a member.
+- If the true answer is among those named, the verdict named is the true one. Every answer that
+  would decide the case is named, up to the largest amount that a file can hold.
+- A question that "settles it" names every possible answer. If every answer to some fact would
+  decide the case, some one way and some the other, its question settles it, and the first one does.
+
+**The opposing party's income** is dropped before a case is screened, along with the old screener's
+figures for that case. Two cases as read that differ only in that income give the report the same
+data, so the same figures, questions, thresholds and `--explain`. The one exception is the *old*
+verdict, with the star and the tally that follow from it. That's one of the faults that the
+comparison shows.
 
 These are only tested:
-- Reading the files, including that a blank is read as unknown and that the opposing party is marked.
-- The Python module and its lookup. The number and range of its answers are checked on every run.
-- The report's wording and rounding, and that it prints no figure with an opposing party's income.
-- That a case is undecided only if it could go either way, and that a question names all the answers
-  that would decide it. Both are compared with a slow model on generated cases.
+- The rest of reading: the amounts, periods, nights and relationships, and which files are refused.
+- The Python module and its lookup, and that each applicant is paired with their own old result. The
+  number and range of its answers are checked on every run.
+- Putting the results in words, including which figure is printed where.
+
+For those, the tests invent offices and applicants (src/invented.tests), run the whole command with
+the real Python module, and compare every line of the report and of `--explain` with one that's
+worked out separately (src/by_hand.tests). They also change the opposing parties' incomes in the
+file, and expect the same output.
+
+Nothing can tell that two differently spelled names, such as "Rex Vale" and "R. Vale", are one person.
