@@ -65,6 +65,22 @@ test "the working shows each step, and the old screener's figures" with scenario
   })
 }
 
+// Gus needs $270 a month of deductions in all, and $200 of them are known.
+test "a question about one of two medical costs can't be taken for their total" with scenarios {
+  care = `{"kind": "dependent_care", "amount": {"low": 80, "high": 110}, "per": "week"}`
+  costs = `{"kind": "medical", "amount": 200, "per": "month"}, {"kind": "medical", "per": "month"}`
+  question = """
+    A7 Gus Pike is undecided.
+      Settles it: medical costs (entry 2 of 2)
+        ineligible if at most $69.99 a month
+        eligible if at least $70.00 a month
+    """
+  with_samples(() => {
+    write_file("two", sample_applicants.replace(care, costs))
+    expect run_command("limits two").stdout.contains(question)
+  })
+}
+
 // The applicant's own wages are open, so there are thresholds to leak through. Each of these
 // incomes is too much for the old screener.
 test "no question or threshold depends on the opposing party's income" with scenarios {
