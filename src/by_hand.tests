@@ -45,14 +45,31 @@ fn ends(given: Typed) -> (Int?, Int?) {
   }
 }
 
+fn name_of(line: Line) -> Text {
+  match line {
+    :regular(source, _, _) | :irregular(source, _, _) => source
+  }
+}
+
+fn label_at(lines: [Line], at: Int, kind: Kind) -> Text {
+  name = name_of(lines[at])
+  label: Text = if kind == :income { name } else { deduction_label(name) }
+  alike = lines.map(line => name_of(line).equals_no_case_ascii(name))
+  total = alike.count(is_alike => is_alike)
+  if total == 1 { return label }
+
+  "{label} (entry {alike[..at + 1].count(is_alike => is_alike)} of {total})"
+}
+
 // Each amount in a list, with its label, its frequency and its weeks.
-fn amounts(lines: [Line]) -> List<(Text, Typed, Text, Int)> {
+fn amounts(lines: [Line], kind: Kind) -> List<(Text, Typed, Text, Int)> {
   var found = List<(Text, Typed, Text, Int)>()
-  for line in lines {
+  for position, line in lines {
+    label = label_at(lines, position, kind)
     match line {
-      :regular(source, given, per) => found.push((source, given, per, 1))
-      :irregular(source, payments, weeks) => for at, given in payments {
-        found.push(("{source}, payment {at + 1}", given, "payment", weeks))
+      :regular(_, given, per) => found.push((label, given, per, 1))
+      :irregular(_, payments, weeks) => for at, given in payments {
+        found.push(("{label}, payment {at + 1}", given, "payment", weeks))
       }
     }
   }
@@ -64,8 +81,7 @@ fn blanks_in(listed: List<Line>?, kind: Kind, person: Int?) -> List<Blank> {
   total = if kind == :income { "total income" } else { "total deductions" }
   lines =
     listed else return [Blank { kind, person, label: total, low: 0, high: none, per: "month" }]
-  amounts(lines).map(((source, given, per, weeks)) => {
-    label: Text = if kind == :income { source } else { deduction_label(source) }
+  amounts(lines, kind).map(((label, given, per, weeks)) => {
     Blank { kind, person, label, low: ends(given).0 else 0, high: ends(given).1, per, weeks }
   })
 }
@@ -157,7 +173,7 @@ fn verdict(office: Office, blanks: [Blank]) -> Text {
 fn old_figures(applicant: Applicant) -> (Int, Int) {
   staying = applicant.people.filter(person => person.nights != :exactly(0))
   lines = (applicant.income else []) + staying.flat_map(person => person.income else [])
-  parts = amounts(lines).sum(((_, given, per, weeks)) => {
+  parts = amounts(lines, :income).sum(((_, given, per, weeks)) => {
     (low, high) = ends(given)
     ((low else high else 0) + (high else low else 0)) * frequency(per).1 * (156 / weeks)
   })

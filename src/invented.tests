@@ -73,8 +73,8 @@ fn regular(edit rng: Rng, source: Str, most_a_month: Int) -> Line {
 fn income(edit rng: Rng) -> List<Line>? {
   if rng.chance(0.08) { return none }
 
-  List.filled_by(pick(edit rng, [0, 1, 1, 2, 3]), at => {
-    source = "job {at + 1}"
+  List.filled_by(pick(edit rng, [0, 1, 1, 2, 3]), _ => {
+    source = pick(edit rng, ["wages", "Wages", "tips", "pension"])
     if rng.chance(0.8) { return regular(edit rng, source, 100_000) }
 
     payments = List.filled_by(1 + rng.below(3), _ => amount(edit rng, 50_000))
@@ -86,7 +86,10 @@ fn deductions(edit rng: Rng) -> List<Line>? {
   if rng.chance(0.08) { return none }
 
   kinds = ["child_support", "dependent_care", "medical", "work_expenses"]
-  rng.sample(kinds, rng.below(4)).map(kind => regular(edit rng, kind, 50_000))
+  List.filled_by(rng.below(4), _ => {
+    kind = pick(edit rng, kinds)
+    regular(edit rng, kind, 50_000)
+  })
 }
 
 fn other(edit rng: Rng, name: Str) -> Other {

@@ -131,7 +131,7 @@ test "every printed line is the one that's worked out by hand" (seed: u32) with 
 
 // If the invented cases stopped reaching some kind of line, the test above would still pass.
 test "a large invented caseload has every kind of line, and each is right" with scenarios {
-  office = invented.office(1, 200)
+  office = invented.office(1, 600)
   expected = by_hand.summary(office)
   for words in [
     " eligible *",
@@ -150,6 +150,9 @@ test "a large invented caseload has every kind of line, and each is right" with 
     "at most 181 a year",
     "at least 182 a year",
     ", payment 2",
+    "wages (entry 1 of 2)\n",
+    "(entry 2 of 2), payment 1",
+    "medical costs (entry 2 of 2)",
     "total income",
     "total deductions",
     " a week",
@@ -162,6 +165,17 @@ test "a large invented caseload has every kind of line, and each is right" with 
 
   with_office(office, () => {
     expect run_command("limits applicants") == CommandResult { stdout: expected }
+  })
+}
+
+test "no two questions about a case read alike" (seed: u32) with scenarios {
+  with_office(invented.office(seed, 20), () => {
+    printed = run_command("limits applicants")
+    expect printed.exit_code == 0
+    for paragraph in printed.stdout.split_text("\n\n") {
+      subjects = paragraph.lines().filter_map(line => line.cut(':').1?.lower_ascii())
+      expect Set.of(subjects).size == subjects.size
+    }
   })
 }
 
