@@ -16,9 +16,6 @@ SPEC.md gives no policy, so these were decided here. An office should confirm ea
 6. **Which is "the limit" when the household's size is uncertain?** Each size's own. An applicant is
    ineligible if the lowest income at every size is over that size's limit, even where the smaller
    household's income would fit under the larger one's limit.
-7. **Should a question say which of two like-named entries it means?** It doesn't. With two
-   `medical` deductions, or two incomes of one person with the same `source`, the threshold is for
-   the one open entry and not for their total, and only `--explain` shows that there are two.
 
 ## Rules that must always hold
 1. Income that nobody has told us is never taken as zero: I'm not called eligible while the income
@@ -48,6 +45,8 @@ SPEC.md gives no policy, so these were decided here. An office should confirm ea
   income if it's listed there.
 - Each irregular payment's yearly share is rounded down to a cent. Nothing else is rounded for a
   verdict. Monthly figures are printed rounded up, so one looks over the limit just when it is.
+- Deductions of one kind, and one person's incomes whose sources match as names do, are numbered in
+  the file's order, as in `medical costs (entry 2 of 2)`. A threshold is for that entry alone.
 - Nothing is asked about someone who can't be in the household.
 - Undecided counts as a changed outcome, since the old screener always decides.
 - The old screener takes a range as its middle, or its only end, and leaves out only a person with

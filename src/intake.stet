@@ -119,6 +119,21 @@ fn unasked(label: Str) -> List<Entry> {
   [Entry { label, amount: Estimate.unknown(), period: :regular(:month) }]
 }
 
+// Numbers the labels that read alike, so that a question about one entry can't be taken for
+// another, or for their total.
+fn told_apart(take labels: List<Text>) -> List<Text> {
+  if labels.size < 2 { return labels }
+
+  var positions = Map<Text, List<Size>>()
+  for at, label in labels { positions.get_or_insert(name_key(label), []).push(at) }
+  for _, alike in positions {
+    if alike.size == 1 { continue }
+    for k, at in alike { labels[at].add(" (entry {k + 1} of {alike.size})") }
+  }
+
+  labels
+}
+
 fn read_income(node: Node) -> List<Entry> {
   claim if succeeds and node.is_in_fully_parsed_doc() {
     has_missing(result) == leaves_out_income(node)
@@ -126,21 +141,37 @@ fn read_income(node: Node) -> List<Entry> {
 
   if not node.has_value() { return unasked("total income") }
 
+  sources = items_of(node)
+  labels = told_apart(sources.map(source => read_source(source)))
   var entries = List<Entry>()
-  for at, source in items_of(node) {
+  for at, source in sources {
     invariant if node.is_in_fully_parsed_doc() {
       has_missing(entries) == any k in 0..at { leaves_out_an_amount(node.item(k)) }
     }
 
-    if source.get("payments") is none and source.get("weeks") is none {
-      source.deny_unknown_names(["source", "amount", "per"])
-      entries.push(read_regular(source, read_words(source.at("source"))))
+    if is_regular(source) {
+      entries.push(read_regular(source, labels[at]))
     } else {
-      entries.append(read_irregular(source))
+      entries.append(read_irregular(source, labels[at]))
     }
   }
 
   entries
+}
+
+fn is_regular(source: Node) -> Bool {
+  source.get("payments") is none and source.get("weeks") is none
+}
+
+// Checks the names of an income's fields, and returns its label.
+fn read_source(node: Node) -> Text {
+  if is_regular(node) {
+    node.deny_unknown_names(["source", "amount", "per"])
+  } else {
+    node.deny_unknown_names(["source", "payments", "weeks"])
+  }
+
+  read_words(node.at("source"))
 }
 
 fn read_deductions(node: Node) -> List<Entry> {
@@ -150,18 +181,17 @@ fn read_deductions(node: Node) -> List<Entry> {
 
   if not node.has_value() { return unasked("total deductions") }
 
-  node.list(f: cost => read_deduction(cost))
+  costs = items_of(node)
+  labels = told_apart(costs.map(cost => read_kind(cost)))
+  List.filled_by(costs.size, at => read_regular(costs[at], labels[at]))
 }
 
-fn read_deduction(node: Node) -> Entry {
-  claim if succeeds {
-    (result.amount.high is none) == has_no_top(node.at("amount"))
-  }
-
+// Checks the names of a deduction's fields, and returns its label.
+fn read_kind(node: Node) -> Text {
   node.deny_unknown_names(["kind", "amount", "per"])
   kind = Deduction.from_name(node.at("kind").text()) else fail node.at("kind")
     .error("must be child_support, dependent_care, medical or work_expenses")
-  read_regular(node, kind.label)
+  kind.label
 }
 
 fn read_regular(node: Node, label: Str) -> Entry {
@@ -175,17 +205,15 @@ fn read_regular(node: Node, label: Str) -> Entry {
 }
 
 // An empty list of payments is refused, since it may be a form that was never filled in.
-fn read_irregular(node: Node) -> List<Entry> {
+fn read_irregular(node: Node, label: Str) -> List<Entry> {
   claim if succeeds and node.is_in_fully_parsed_doc() {
     has_missing(result) == leaves_out_a_payment(node) and node.get("payments") is not none
   }
 
-  node.deny_unknown_names(["source", "payments", "weeks"])
-  source = read_words(node.at("source"))
   weeks: Weeks = plain_number(node.at("weeks")).int(min: 1)
   payments = node.at("payments").list(min_items: 1, f: payment => read_dollars(payment))
   List.filled_by(payments.size, at => {
-    Entry { label: "{source}, payment {at + 1}", amount: payments[at], period: :once_in(weeks) }
+    Entry { label: "{label}, payment {at + 1}", amount: payments[at], period: :once_in(weeks) }
   })
 }
 
