@@ -110,6 +110,13 @@ test "the opposing party can't be listed again under a name that reads the same"
     ("Ren\u{e9} Vale", "Rene\u{200d}\u{301} Vale"),
     ("Rex O'Vale", "Rex O\u{2019}Vale"),
     ("Rex Vale-Lee", "Rex Vale\u{2011}Lee"),
+    ("Ali Y\u{131}lmaz", "AL\u{130} YILMAZ"),
+    ("Νίκος", "ΝΙΚΟΣ"),
+    ("Rex O'Vale", "Rex O\u{b4}Vale"),
+    ("Rex O'Vale", "Rex O`Vale"),
+    ("Ka'eo Vale", "Ka\u{2bb}eo Vale"),
+    ("Rex Vale-Lee", "Rex Vale - Lee"),
+    ("Rex Vale", "Rex Vale\u{7f}"),
   )
   expect refusal(with_names(opponent, again))
     == "[0].people[1].name: is already listed in this case"
