@@ -124,6 +124,48 @@ test "the opposing party can't be listed again under a name that reads the same"
     == "[0].people[1].name: is already listed in this case"
 }
 
+// The characters that have a Unicode property, and don't keep the rule.
+fn exceptions(property: Str, rule: fn(Char) -> Bool) -> List<Char> {
+  ranges = unicode.property_ranges(property) else panic("the property exists")
+  var found = List<Char>()
+  for range in ranges.chunks(2) {
+    for code in range[0]..=range[1] {
+      c = Char.of(u32(code)) else panic("the property has no surrogates")
+      if not rule(c) { found.push(c) }
+    }
+  }
+
+  found
+}
+
+test "no letter's capital makes another name" {
+  expect exceptions("Cased_Letter", c => {
+    name = "a{c}a"
+    name_key(unicode.upper(name)) == name_key(name) == name_key(unicode.lower(name))
+  }) == []
+}
+
+// People type all sorts of signs and loose accents for these two.
+test "no sign in place of an apostrophe or a dash makes another name" {
+  usual = each("O'Vale", "O-Vale")
+  property = each("Dash", "Quotation_Mark", "Other_Punctuation", "Modifier_Symbol")
+  expect exceptions(property, c => name_key("O{c}Vale") == name_key(usual)) == []
+}
+
+test "no space, and no character that doesn't show, makes another name" {
+  property = each("White_Space", "Control", "Default_Ignorable_Code_Point")
+  expect exceptions(property, c => {
+    name_key("{c}Li{c}{c}Na{c}") == name_key(if c.is_space() { "Li Na" } else { "LiNa" })
+  }) == []
+}
+
+test "one more letter or digit, in any script, makes another name" {
+  property = each("Cased_Letter", "Other_Letter", "Number")
+  expect exceptions(property, c => {
+    unicode.is_default_ignorable(c) or name_key("Li{c}") != name_key("Li")
+  }) == []
+}
+
 test "names that read differently are different people" {
   (one, other) = each(("Rex Vale", "Rex Vale Jr"), ("Li Na", "Lina"), ("Rene", "Ren\u{e9}"))
   expect refusal(with_names(one, other)) == "accepted"
