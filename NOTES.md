@@ -16,6 +16,8 @@ SPEC.md gives no policy, so these were decided here. An office should confirm ea
 6. **Which is "the limit" when the household's size is uncertain?** Each size's own. An applicant is
    ineligible if the lowest income at every size is over that size's limit, even where the smaller
    household's income would fit under the larger one's limit.
+7. **Should people have ids?** They're known only by name. If "Rex Vale" is the opposing party and is
+   listed again, unmarked, as "R. Vale", that's taken as another person, whose income counts.
 
 ## Rules that must always hold
 1. Income that nobody has told us is never taken as zero: I'm not called eligible while the income
@@ -33,10 +35,10 @@ SPEC.md gives no policy, so these were decided here. An office should confirm ea
 - A mistake anywhere in either file stops the run, and nobody is screened. The message gives its
   place, counting JSON items from 0.
 - A field with an unknown name is refused, and so is an `opposing_party` that isn't true or false.
-- Ids are unique, exactly as typed. So are the names within a case, ignoring capitals, the kind and
-  number of spaces, characters that don't show, and the style of a letter, an apostrophe or a dash.
-  Otherwise the opposing party could be listed twice and counted once. A name that's spelled another
-  way, such as "R. Vale" for "Rex Vale", is taken as another person.
+- Ids are unique, exactly as typed. So are the names within a case, ignoring capitals, characters
+  that don't show and the style of a letter, and taking any run of spaces and signs as one space.
+  Otherwise the opposing party could be listed twice and counted once. Accents count, except those
+  that come and go with capitals: the dot of a Turkish i, and the Greek acute.
 - Amounts are whole cents, not negative, with no quotes or exponent. Nights are 0 to 366. Irregular
   income needs at least one payment.
 - Deductions belong to the household as a whole, and can't take its income below zero. While they're

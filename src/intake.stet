@@ -45,18 +45,43 @@ pub fn read_cases(source: [u8]) -> List<Case> {
 }
 
 // Two names have the same key if a caseworker would read them as one: they differ only in capitals,
-// in spacing, in characters that don't show, or in the style of a letter, an apostrophe or a dash.
+// in what's between their words, in characters that don't show, or in the style of a letter.
 fn name_key(name: Str) -> Text {
-  var plain = ""
-  for c in unicode.nfkd(name).chars {
-    match c {
-      '\u{2018}' | '\u{2019}' | '\u{2bc}' => plain.push('\'')
-      '\u{2010}'..='\u{2015}' | '\u{2212}' => plain.push('-')
-      else => if not unicode.is_default_ignorable(c) { plain.push_char(c) }
+  var plain = "", base: Char = ' '
+  for c in unicode.fold_full(unicode.nfkd(name)).chars {
+    if is_unseen(c) { continue }
+
+    if unicode.category(c) == :nonspacing_mark {
+      if mark_counts(base, c) { plain.push_char(c) }
+    } else {
+      base = plain_char(c)
+      plain.push_char(base)
     }
   }
 
   unicode.name_key(unicode.words(plain).join(" "))
+}
+
+fn is_unseen(c: Char) -> Bool {
+  unicode.is_default_ignorable(c) or (unicode.category(c) == :control and not c.is_space())
+}
+
+// Every sign becomes a space, so there's no list of apostrophes and dashes to keep complete.
+fn plain_char(c: Char) -> Char {
+  match c {
+    'ı' => 'i'                                 // Both have the capital I.
+    '\u{2b9}'..='\u{2bf}' | '\u{a78c}' => ' '  // Unicode calls these apostrophes letters.
+    else => if unicode.is_punctuation_or_symbol(c) { ' ' } else { c }
+  }
+}
+
+fn mark_counts(base: Char, mark: Char) -> Bool {
+  match (base, mark) {
+    (' ', _) => false                // A loose accent, typed for an apostrophe.
+    ('i', '\u{307}') => false        // The dot that Turkish keeps on a capital i.
+    ('α'..='ω', '\u{301}') => false  // The accent that Greek leaves off its capitals.
+    else => true
+  }
 }
 
 spec fn are_apart(applicant: Str, people: [Person]) -> Bool {

@@ -159,10 +159,16 @@ test "no space, and no character that doesn't show, makes another name" {
   }) == []
 }
 
+// Unicode calls these letters: the saltillo, which is an apostrophe, and Arabic's loose accents.
+fn is_really_a_sign(c: Char) -> Bool {
+  c is '\u{a78b}' | '\u{a78c}' or unicode.nfkd("{c}").starts_with(" ")
+}
+
 test "one more letter or digit, in any script, makes another name" {
   property = each("Cased_Letter", "Other_Letter", "Number")
   expect exceptions(property, c => {
-    unicode.is_default_ignorable(c) or name_key("Li{c}") != name_key("Li")
+    (name_key("Li{c}") == name_key("Li"))
+      == (unicode.is_default_ignorable(c) or is_really_a_sign(c))
   }) == []
 }
 
