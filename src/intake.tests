@@ -200,6 +200,10 @@ test "a case needs a name and a list of people" {
   expect refusal(`[{"id": "1", "name": " ", "people": []}]`) == "[0].name: can't be blank"
 }
 
+test "an id that doesn't show is blank" {
+  expect refusal(`[{"id": "\u200b", "name": "Ann", "people": []}]`) == "[0].id: can't be blank"
+}
+
 test "a number that the old screener would crash on is refused" {
   expect refusal(with_amount("0e99999999999999999999999"))
     == "[0].income[0].amount: must be a number, with no quotes or exponent"
