@@ -204,6 +204,16 @@ test "an id that doesn't show is blank" {
   expect refusal(`[{"id": "\u200b", "name": "Ann", "people": []}]`) == "[0].id: can't be blank"
 }
 
+test "no id, name or source can be made of what doesn't show" {
+  field = each(`"1"`, `"Ann"`, `"Kim"`, `"pay"`)
+  property = each("White_Space", "Control", "Default_Ignorable_Code_Point")
+  file = with_child(`, "income": [{"source": "pay", "per": "week"}]`)
+  expect exceptions(property, c => {
+    refusal(file.replace(field, json.quote("{c} {c}"))).ends_with("can't be blank")
+      and refusal(file.replace(field, json.quote("{c}x"))) == "accepted"
+  }) == []
+}
+
 test "a number that the old screener would crash on is refused" {
   expect refusal(with_amount("0e99999999999999999999999"))
     == "[0].income[0].amount: must be a number, with no quotes or exponent"
