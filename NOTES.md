@@ -35,6 +35,7 @@ SPEC.md gives no policy, so these were decided here. An office should confirm ea
 - A mistake anywhere in either file stops the run, and nobody is screened. The message gives its
   place, counting JSON items from 0.
 - A field with an unknown name is refused, and so is an `opposing_party` that isn't true or false.
+- An id, a name or a source needs at least one character that shows.
 - Ids are unique, exactly as typed. So are the names within a case, ignoring capitals, characters
   that don't show and the style of a letter, and taking any run of spaces and signs as one space.
   Otherwise the opposing party could be listed twice and counted once. Accents count, except those

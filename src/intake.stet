@@ -278,6 +278,6 @@ fn items_of(list: Node) -> List<Node> {
 
 fn read_words(node: Node) -> Text {
   words = node.text()
-  if unicode.trim(words).is_empty() { fail node.error("can't be blank") }
+  if words.chars.all(c => c.is_space() or is_unseen(c)) { fail node.error("can't be blank") }
   words
 }
