@@ -220,3 +220,8 @@ test "a number that the old screener would crash on is refused" {
   expect refusal(with_income(`{"source": "pay", "payments": [1], "weeks": "9223372036854775807"}`))
     == "[0].income[0].weeks: must be a number, with no quotes or exponent"
 }
+
+test "a number that the old screener would hang on is refused" {
+  expect refusal(with_amount("1." + "0".repeat(1_000_000)))
+    == "[0].income[0].amount: must be at most 100 characters long"
+}
