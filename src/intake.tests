@@ -225,3 +225,24 @@ test "a number that the old screener would hang on is refused" {
   expect refusal(with_amount("1." + "0".repeat(1_000_000)))
     == "[0].income[0].amount: must be at most 100 characters long"
 }
+
+test "zeros after an amount change nothing, until it's too long, wherever it is" {
+  file = each(
+    with_amount("AMOUNT"),
+    with_amount(`{"low": AMOUNT}`),
+    with_amount(`{"high": AMOUNT}`),
+    with_income(`{"source": "tips", "weeks": 2, "payments": [1, AMOUNT]}`),
+    with_child(
+      `, "opposing_party": true, "income": [{"source": "pay", "per": "week", "amount": AMOUNT}]`
+    ),
+    file_with(`"people": [], "deductions": [{"kind": "medical", "per": "year", "amount": AMOUNT}]`),
+  )
+  short = each("0.0", "412.5", "92233720368547758.07")
+  size = each(24, 100, 101, 5000)
+  padded = file.replace("AMOUNT", short.pad_end(size, '0'))
+  if size <= 100 {
+    expect read_cases(padded) == read_cases(file.replace("AMOUNT", short))
+  } else {
+    expect refusal(padded).ends_with("must be at most 100 characters long")
+  }
+}
