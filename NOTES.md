@@ -40,8 +40,8 @@ SPEC.md gives no policy, so these were decided here. An office should confirm ea
   that don't show and the style of a letter, and taking any run of spaces and signs as one space.
   Otherwise the opposing party could be listed twice and counted once. Accents count, except those
   that come and go with capitals: the dot of a Turkish i, and the Greek acute.
-- Amounts are whole cents, not negative, with no quotes or exponent. Nights are 0 to 366. Irregular
-  income needs at least one payment.
+- Amounts are whole cents, not negative, with no quotes or exponent, and at most 100 characters
+  long. Nights are 0 to 366. Irregular income needs at least one payment.
 - Deductions belong to the household as a whole, and can't take its income below zero. While they're
   unknown, nobody is ineligible.
 - Money that the applicant receives from the opposing party, such as support, is the applicant's own

@@ -13,6 +13,9 @@ import ./truth { has_missing }
 
 const most_nights = 366
 
+// The largest amount needs 20 characters. The rest is room for the zeros that an export may add.
+const longest_number = 100
+
 table Deduction  | label: Str {
   child_support  | "child support paid"
   dependent_care | "dependent care"
@@ -249,8 +252,13 @@ fn read_dollars(node: Node) -> Estimate {
 }
 
 // json also takes a long number in quotes, and any exponent, but the old screener can't read those.
+// It takes any run of zeros after the cents too, and that screener needs time for their square.
 fn plain_number(node: Node) -> Node {
-  if node.value() is :number(digits) and not digits.lower_ascii().has('e') { return node }
+  if node.value() is :number(digits) and not digits.lower_ascii().has('e') {
+    if digits.size <= longest_number { return node }
+    fail node.error("must be at most {longest_number} characters long")
+  }
+
   fail node.error("must be a number, with no quotes or exponent")
 }
 
