@@ -18,14 +18,21 @@ SPEC.md gives no policy, so these were decided here. An office should confirm ea
    household's income would fit under the larger one's limit.
 7. **Should people have ids?** They're known only by name. If "Rex Vale" is the opposing party and is
    listed again, unmarked, as "R. Vale", that's taken as another person, whose income counts.
+8. **Should irregular pay be rounded payment by payment?** It is: each one's yearly share is rounded
+   down to a cent. That never turns anyone away, but can let in someone who's over by less than a cent
+   a year for each payment. Against $1,650 a month, eight payments of $380.77 in eight weeks are
+   eligible, and the same money as one payment, or as weekly pay, isn't. Exact fractions would make
+   all three ineligible.
 
 ## Rules that must always hold
 1. Income that nobody has told us is never taken as zero: I'm not called eligible while the income
    of someone who may be in my household is missing.
 2. I'm called ineligible only if even my lowest countable income is over the limit, whoever turns
    out to be in my household.
-3. I'm called eligible only if I'm within the limit however the open facts turn out.
-4. The income of the person I'm up against never counts as mine, and no printed figure depends on it.
+3. I'm called eligible only if I'm within the limit however the open facts turn out, once irregular
+   pay is rounded.
+4. The income of the person I'm up against never counts as mine, and nothing that's printed depends
+   on it but the old verdict, with its star and the tally.
 5. I'm left undecided only if the open facts could really go either way.
 6. If the report says that an answer would settle my case, it does. If one answer would settle it,
    the report says so.
@@ -46,11 +53,12 @@ SPEC.md gives no policy, so these were decided here. An office should confirm ea
   unknown, nobody is ineligible.
 - Money that the applicant receives from the opposing party, such as support, is the applicant's own
   income if it's listed there.
-- Each irregular payment's yearly share is rounded down to a cent. Nothing else is rounded for a
-  verdict. Monthly figures are printed rounded up, so one looks over the limit just when it is.
+- Nothing but irregular pay is rounded for a verdict. Monthly figures are printed rounded up, so one
+  looks over the limit just when it is.
 - Deductions of one kind, and one person's incomes whose sources match as names do, are numbered in
   the file's order, as in `medical costs (entry 2 of 2)`. A threshold is for that entry alone.
 - Nothing is asked about someone who can't be in the household.
 - Undecided counts as a changed outcome, since the old screener always decides.
-- The old screener takes a range as its middle, or its only end, and leaves out only a person with
-  exactly 0 nights. It keeps monthly pay as it is, divides yearly pay by 12, and deducts nothing.
+- The old screener takes a range of dollars as its middle, or its only end, and leaves out only a
+  person whose nights are the plain number 0. It keeps monthly pay as it is, divides yearly pay by
+  12, and deducts nothing.

@@ -31,6 +31,7 @@ a changed outcome. `--explain` shows how one applicant's figures were reached.
 A fact *settles it* if every answer decides the case, *may settle it* if only the answers shown do,
 and is otherwise *not enough alone*. The exit code is 0 whatever the verdicts are, 1 for a mistake in
 a file or an unknown id, 2 for a wrong option or a file that can't be read, and 3 if output was lost.
+A closed pipe ends it quietly with 141.
 
 ## The files
 **Limits** are a CSV of monthly dollars, as in [samples/limits.csv](samples/limits.csv): a row for
@@ -70,7 +71,8 @@ src/form.stet, src/truth.stet and src/promises.stet.
 - Everyone in `people` is kept, and is the opposing party just when the file marks them so.
 - No two names in a case have the same key. Which spellings share a key is only tested.
 
-**The verdict**, for every case as it was read:
+**The verdict**, for every case as it was read, and with each irregular payment's yearly share
+rounded down to a cent:
 - It's eligible just when the applicant is within the limit however the open facts turn out, and
   ineligible just when they're over it however those turn out. So it's undecided only if it could go
   either way.
@@ -96,7 +98,8 @@ These are only tested:
 - The rest of reading: the amounts, periods, nights and relationships, and which files are refused.
 - The Python module and its lookup, and that each applicant is paired with their own old result. The
   number and range of its answers are checked on every run.
-- Putting the results in words, including which figure is printed where.
+- Putting the results in words, including which figure is printed where, and the numbering of entries
+  that share a name.
 
 For those, the tests invent offices and applicants (src/invented.tests), run the whole command with
 the real Python module, and compare every line of the report and of `--explain` with one that's
