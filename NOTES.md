@@ -17,7 +17,8 @@ SPEC.md gives no policy, so these were decided here. An office should confirm ea
    ineligible if the lowest income at every size is over that size's limit, even where the smaller
    household's income would fit under the larger one's limit.
 7. **Should people have ids?** They're known only by name. If "Rex Vale" is the opposing party and is
-   listed again, unmarked, as "R. Vale", that's taken as another person, whose income counts.
+   listed again, unmarked, as "R. Vale", that's taken as another person, whose income counts. So is
+   a name with a look-alike letter from another alphabet.
 8. **Should irregular pay be rounded payment by payment?** It is: each one's yearly share is rounded
    down to a cent. That never turns anyone away, but can let in someone who's over by less than a cent
    a year for each payment. Against $1,650 a month, eight payments of $380.77 in eight weeks are
