@@ -59,7 +59,7 @@ write `[]` to say that there's none.
 - If it's unclear who is in the household, each size that it could be is compared with its own limit,
   on a row of its own. A verdict needs all the rows to agree.
 
-[NOTES.md](NOTES.md) has the policy choices that an office should confirm.
+[NOTES.md](NOTES.md) has the rest of the rules.
 
 ## What's proved, and what's tested
 The proofs hold for any limits, and for runs that finish: none rules out a crash. Their terms are in

@@ -10,7 +10,7 @@ test "income at the limit is eligible, and a cent more isn't" {
   expect verdict(applicant([monthly(between(1000, 1001))]), office) == :undecided
 }
 
-// The claims round just as the code does, so they can't show this. See NOTES.md's question 8.
+// The claims round just as the code does, so they can't show this. NOTES.md has the rule.
 test "rounding each irregular payment down can let in someone who's a few cents a year over" {
   payment = case.Entry { label: "tips", amount: Estimate.exactly(38_077), period: :once_in(8) }
   lump = case.Entry { ..payment, amount: Estimate.exactly(8 * 38_077) }
