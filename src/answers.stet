@@ -1,6 +1,7 @@
 // Shows that an answer which decides a case is part of a run of such answers, from one end of the
 // fact's range. That's why questions.stet can search from the ends. None of this is compiled.
 import ./case { Case, Estimate, Natural }
+import ./policy { Policy }
 import ./questions {
   Fact, Question, answer_is_in, could_give, is_decisive, names, is_open, known_of, would_decide,
 }
@@ -78,16 +79,16 @@ proof fn any_answer_can_happen(case: Case, real: Truth, fact: Fact, answer: Natu
 // If the applicant fails with a better answer they fail with this one, and the other way around.
 proof fn verdict_carries_over(
   case: Case,
-  limits: [Natural],
+  policy: Policy,
   real: Truth,
   fact: Fact,
   answers: Estimate,
   answer: Natural,
 ) {
   require is_open(case, fact) and could_be(case, real) and answer_is_in(real, fact, answers)
-  require all_lean(fact, answers, answer, not qualifies(real, limits))
+  require all_lean(fact, answers, answer, not qualifies(real, policy))
 
-  claim qualifies(with_answer(real, fact, answer), limits) == qualifies(real, limits)
+  claim qualifies(with_answer(real, fact, answer), policy) == qualifies(real, policy)
 
   match fact {
     :own_income(at) => total_follows_an_amount(real.income, at, answer)
@@ -99,7 +100,7 @@ proof fn verdict_carries_over(
 
 proof fn run_rules_out(
   case: Case,
-  limits: [Natural],
+  policy: Policy,
   fact: Fact,
   answers: Estimate,
   answer: Natural,
@@ -108,58 +109,53 @@ proof fn run_rules_out(
   require is_open(case, fact) and allows(known_of(case, fact), answer)
 
   claim if all_lean(fact, answers, answer, not passes)
-      and could_give(case, limits, fact, answers, passes) {
-    could_give(case, limits, fact, Estimate.exactly(answer), passes)
+      and could_give(case, policy, fact, answers, passes) {
+    could_give(case, policy, fact, Estimate.exactly(answer), passes)
   }
 
   prove every real: Truth {
     if all_lean(fact, answers, answer, not passes)
         and could_be(case, real)
         and answer_is_in(real, fact, answers)
-        and qualifies(real, limits) == passes {
-      could_give(case, limits, fact, Estimate.exactly(answer), passes)
+        and qualifies(real, policy) == passes {
+      could_give(case, policy, fact, Estimate.exactly(answer), passes)
     }
   } by {
     any_answer_can_happen(case, real, fact, answer)
-    verdict_carries_over(case, limits, real, fact, answers, answer)
+    verdict_carries_over(case, policy, real, fact, answers, answer)
   }
 }
 
-pub proof fn deciding_answer_is_in_a_run(
-  case: Case,
-  limits: [Natural],
-  fact: Fact,
-  answer: Natural,
-) {
+pub proof fn deciding_answer_is_in_a_run(case: Case, policy: Policy, fact: Fact, answer: Natural) {
   require is_open(case, fact) and allows(known_of(case, fact), answer)
-  require would_decide(case, limits, fact, Estimate.exactly(answer))
+  require would_decide(case, policy, fact, Estimate.exactly(answer))
 
   spec lower = Estimate { low: known_of(case, fact).low, high: answer }
   spec higher = Estimate { low: answer, high: known_of(case, fact).high }
-  claim would_decide(case, limits, fact, lower) or would_decide(case, limits, fact, higher)
+  claim would_decide(case, policy, fact, lower) or would_decide(case, policy, fact, higher)
 
-  run_rules_out(case, limits, fact, lower, answer, true)
-  run_rules_out(case, limits, fact, lower, answer, false)
-  run_rules_out(case, limits, fact, higher, answer, true)
-  run_rules_out(case, limits, fact, higher, answer, false)
+  run_rules_out(case, policy, fact, lower, answer, true)
+  run_rules_out(case, policy, fact, lower, answer, false)
+  run_rules_out(case, policy, fact, higher, answer, true)
+  run_rules_out(case, policy, fact, higher, answer, false)
 }
 
 // The two runs have different verdicts, so they can't overlap, and they leave no answer between
 // them.
-pub proof fn decisive_fact_settles(case: Case, limits: [Natural], question: Question) {
+pub proof fn decisive_fact_settles(case: Case, policy: Policy, question: Question) {
   require is_open(case, question.fact)
-  require question.is_complete(case, limits) and question.runs_from_the_ends(case)
+  require question.is_complete(case, policy) and question.runs_from_the_ends(case)
   require every real: Truth {
-    if could_be(case, real) { question.is_right_for(real, limits) }
+    if could_be(case, real) { question.is_right_for(real, policy) }
   }
 
-  claim if is_decisive(case, limits, question.fact) { question.power() == :settles }
+  claim if is_decisive(case, policy, question.fact) { question.power() == :settles }
 
   fact = question.fact
-  if is_decisive(case, limits, fact) {
+  if is_decisive(case, policy, fact) {
     prove every answer: Natural {
       every passes: Bool {
-        if could_give(case, limits, fact, Estimate.exactly(answer), passes) {
+        if could_give(case, policy, fact, Estimate.exactly(answer), passes) {
           verdict: Verdict = if passes { :eligible } else { :ineligible }
           question.if_low?.verdict == verdict or question.if_high?.verdict == verdict
         }
@@ -177,10 +173,10 @@ pub proof fn decisive_fact_settles(case: Case, limits: [Natural], question: Ques
         if could_be(case, real) { last < first }
       } by {
         any_answer_can_happen(case, real, fact, first)
-        prove question.is_right_for(with_answer(real, fact, first), limits)
+        prove question.is_right_for(with_answer(real, fact, first), policy)
       }
 
-      prove would_decide(case, limits, fact, Estimate.exactly(last + 1))
+      prove would_decide(case, policy, fact, Estimate.exactly(last + 1))
     }
   }
 }

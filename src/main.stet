@@ -6,6 +6,7 @@ import io
 import system
 import ./intake
 import ./old_screener { OldScreener }
+import ./policy { Policy }
 import ./report
 import ./results { Screened }
 
@@ -40,8 +41,9 @@ fn screen(limits_csv: Str, applicants_json: Str) -> List<Screened> {
   if limits.size != most_people + 1 { panic("the old screener gives a limit for each size") }
   if old_results.size != cases.size { panic("the old screener answers for each applicant") }
 
+  policy = Policy(limits)
   var results = List<Screened>()
-  for at, case in take cases { results.push(Screened(case, old_results[at], limits)) }
+  for at, case in take cases { results.push(Screened(case, old_results[at], policy)) }
   results
 }
 

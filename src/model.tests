@@ -1,6 +1,7 @@
 // Small generated cases, and a slow model that tries every way that their facts could turn out.
 import ./builders { applicant, between }
 import ./case { Case, Entry, Estimate, Natural, Period, Person, Relationship }
+import ./policy { Policy }
 import ./screening { Verdict }
 
 type Small = Int where 0 <= it <= 6
@@ -55,10 +56,10 @@ pub fn Drawn.case(self) -> Case {
   applicant(entries(@own), @people.map(drawn => person(drawn)), entries(@deduction))
 }
 
-pub fn Drawn.monthly_limits(self) -> List<Natural> {
+pub fn Drawn.policy(self) -> Policy {
   var limits = List<Natural>()
   for limit in @limits { limits.push(limit * 3) }
-  limits
+  Policy(limits)
 }
 
 // A verdict only moves one way as an amount grows, so its ends stand for all that's between them.
@@ -104,11 +105,15 @@ fn outcomes(case: Case) -> List<(Int, Int)> {
 }
 
 // An open deduction is tried at its low end, and at more than any income that is tried.
-pub fn verdict(case: Case, limits: [Natural]) -> Verdict {
+pub fn verdict(case: Case, policy: Policy) -> Verdict {
   var can_pass = false, can_fail = false
   for (size, gross) in outcomes(case) {
     for deducted in yearly_totals(case.deductions, plenty * plenty * plenty) {
-      if gross - deducted <= limits[size - 1] * 12 { can_pass = true } else { can_fail = true }
+      if gross - deducted <= policy.limits[size - 1] * 12 {
+        can_pass = true
+      } else {
+        can_fail = true
+      }
     }
   }
 

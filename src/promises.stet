@@ -34,9 +34,9 @@ pub spec fn is_open(case: Case, fact: Fact) -> Bool {
 }
 
 // If the true answer is one that's named, the verdict that's named is the true one.
-pub spec fn is_borne_out(promise: Outcome?, fact: Fact, real: Truth, limits: [Natural]) -> Bool {
+pub spec fn is_borne_out(promise: Outcome?, fact: Fact, real: Truth, policy: Policy) -> Bool {
   if promise is some(outcome) and answer_is_in(real, fact, outcome.answers) {
-    outcome.verdict == if qualifies(real, limits) { :eligible } else { :ineligible }
+    outcome.verdict == if qualifies(real, policy) { :eligible } else { :ineligible }
   } else {
     true
   }
@@ -46,9 +46,9 @@ pub spec fn is_named(promise: Outcome?, fact: Fact, real: Truth) -> Bool {
   promise is some(outcome) and answer_is_in(real, fact, outcome.answers)
 }
 
-pub spec fn Question.is_right_for(self, real: Truth, limits: [Natural]) -> Bool {
-  is_borne_out(@if_low, @fact, real, limits)
-    and is_borne_out(@if_high, @fact, real, limits)
+pub spec fn Question.is_right_for(self, real: Truth, policy: Policy) -> Bool {
+  is_borne_out(@if_low, @fact, real, policy)
+    and is_borne_out(@if_high, @fact, real, policy)
     and if @power() == :settles {
       is_named(@if_low, @fact, real) or is_named(@if_high, @fact, real)
     } else {
@@ -75,19 +75,19 @@ pub spec fn known_of(case: Case, fact: Fact) -> Estimate {
 // Whether, with one of these answers, the applicant could still pass, or else could still fail.
 pub spec fn could_give(
   case: Case,
-  limits: [Natural],
+  policy: Policy,
   fact: Fact,
   answers: Estimate,
   passes: Bool,
 ) -> Bool {
   any real: Truth {
-    could_be(case, real) and answer_is_in(real, fact, answers) and qualifies(real, limits) == passes
+    could_be(case, real) and answer_is_in(real, fact, answers) and qualifies(real, policy) == passes
   }
 }
 
-pub spec fn would_decide(case: Case, limits: [Natural], fact: Fact, answers: Estimate) -> Bool {
-  not (could_give(case, limits, fact, answers, true)
-    and could_give(case, limits, fact, answers, false))
+pub spec fn would_decide(case: Case, policy: Policy, fact: Fact, answers: Estimate) -> Bool {
+  not (could_give(case, policy, fact, answers, true)
+    and could_give(case, policy, fact, answers, false))
 }
 
 pub spec fn names(promise: Outcome?, answer: Int) -> Bool {
@@ -95,10 +95,10 @@ pub spec fn names(promise: Outcome?, answer: Int) -> Bool {
 }
 
 // No answer that would decide the case is left out.
-pub spec fn Question.is_complete(self, case: Case, limits: [Natural]) -> Bool {
+pub spec fn Question.is_complete(self, case: Case, policy: Policy) -> Bool {
   every answer: Natural {
     if allows(known_of(case, @fact), answer)
-        and would_decide(case, limits, @fact, Estimate.exactly(answer)) {
+        and would_decide(case, policy, @fact, Estimate.exactly(answer)) {
       names(@if_low, answer) or names(@if_high, answer)
     }
   }
@@ -120,13 +120,13 @@ pub spec fn Question.runs_from_the_ends(self, case: Case) -> Bool {
 }
 
 // Every answer that a file can hold would decide the case, some one way and some the other.
-pub spec fn is_decisive(case: Case, limits: [Natural], fact: Fact) -> Bool {
-  (every answer: Natural { would_decide(case, limits, fact, Estimate.exactly(answer)) })
+pub spec fn is_decisive(case: Case, policy: Policy, fact: Fact) -> Bool {
+  (every answer: Natural { would_decide(case, policy, fact, Estimate.exactly(answer)) })
     and (any answer: Natural {
-      could_give(case, limits, fact, Estimate.exactly(answer), true)
+      could_give(case, policy, fact, Estimate.exactly(answer), true)
     })
     and any answer: Natural {
-      could_give(case, limits, fact, Estimate.exactly(answer), false)
+      could_give(case, policy, fact, Estimate.exactly(answer), false)
     }
 }
 

@@ -6,6 +6,7 @@ part promises
 
 import ./answers { deciding_answer_is_in_a_run, decisive_fact_settles }
 import ./case { Case, Entry, Estimate, Natural }
+import ./policy { Policy }
 import ./screening { Verdict }
 import ./truth {
   TrueEntry, Truth, allows, are_exact, could_be, could_be_over, could_qualify, is_fully_known,
@@ -129,17 +130,17 @@ fn open_facts(case: Case) -> List<Fact> {
   facts + open_positions(case.deductions).map(at => Fact.deduction(at))
 }
 
-fn outcome_of(case: Case, limits: [Natural], fact: Fact, answers: Estimate) -> Outcome? {
+fn outcome_of(case: Case, policy: Policy, fact: Fact, answers: Estimate) -> Outcome? {
   claim if result is some(outcome) { outcome.answers == answers }
   claim every real: Truth {
-    if could_be(case, real) { is_borne_out(result, fact, real, limits) }
+    if could_be(case, real) { is_borne_out(result, fact, real, policy) }
   }
 
   claim if result is none and is_open(case, fact) and is_within(answers, known_of(case, fact)) {
-    not would_decide(case, limits, fact, answers)
+    not would_decide(case, policy, fact, answers)
   }
 
-  verdict = screening.verdict(answered(case, fact, answers), limits)
+  verdict = screening.verdict(answered(case, fact, answers), policy)
   if verdict == :undecided { none } else { Outcome { answers, verdict } }
 }
 
@@ -163,12 +164,12 @@ spec fn reaches(answers: Estimate, open: Estimate, end: End) -> Bool {
 }
 
 // The same answers as `part_of`, for a cut that's in the fact's range.
-spec fn run_decides(case: Case, limits: [Natural], fact: Fact, end: End, cut: Natural) -> Bool {
+spec fn run_decides(case: Case, policy: Policy, fact: Fact, end: End, cut: Natural) -> Bool {
   open = known_of(case, fact)
   allows(open, cut)
     and would_decide(
       case,
-      limits,
+      policy,
       fact,
       if end == :lowest {
         Estimate { low: open.low, high: cut }
@@ -180,16 +181,16 @@ spec fn run_decides(case: Case, limits: [Natural], fact: Fact, end: End, cut: Na
 
 // Finds the longest run of answers, from one end of the fact's range, that settles the case. A
 // shorter run always settles it too, so this is a binary search.
-fn widest_outcome(case: Case, limits: [Natural], fact: Fact, end: End) -> Outcome? {
+fn widest_outcome(case: Case, policy: Policy, fact: Fact, end: End) -> Outcome? {
   proved require is_open(case, fact)
 
   claim if result is some(outcome) { reaches(outcome.answers, known_of(case, fact), end) }
   claim every real: Truth {
-    if could_be(case, real) { is_borne_out(result, fact, real, limits) }
+    if could_be(case, real) { is_borne_out(result, fact, real, policy) }
   }
 
   claim every cut: Natural {
-    if run_decides(case, limits, fact, end, cut) { names(result, cut) }
+    if run_decides(case, policy, fact, end, cut) { names(result, cut) }
   }
 
   open = estimate_of(case, fact)
@@ -198,7 +199,7 @@ fn widest_outcome(case: Case, limits: [Natural], fact: Fact, end: End) -> Outcom
 
   // Past the far end.
   var unsettled: i128 = if end == :lowest { i128(top) + 1 } else { open.low - 1 }
-  var widest = try outcome_of(case, limits, fact, part_of(open, end, settled))
+  var widest = try outcome_of(case, policy, fact, part_of(open, end, settled))
   while (unsettled - settled).abs() > 1 {
     invariant open.low <= settled <= top and open.low - 1 <= unsettled <= top + 1
     invariant if end == :lowest {
@@ -208,13 +209,13 @@ fn widest_outcome(case: Case, limits: [Natural], fact: Fact, end: End) -> Outcom
     }
 
     invariant every further: Natural {
-      if run_decides(case, limits, fact, end, further) {
+      if run_decides(case, policy, fact, end, further) {
         if end == :lowest { further < unsettled } else { further > unsettled }
       }
     }
 
     cut: Natural = Int(settled + (unsettled - settled) / 2)
-    if outcome_of(case, limits, fact, part_of(open, end, cut)) is some(outcome) {
+    if outcome_of(case, policy, fact, part_of(open, end, cut)) is some(outcome) {
       settled = cut
       widest = outcome
     } else {
@@ -225,42 +226,42 @@ fn widest_outcome(case: Case, limits: [Natural], fact: Fact, end: End) -> Outcom
   widest
 }
 
-fn question_about(case: Case, limits: [Natural], fact: Fact) -> Question {
+fn question_about(case: Case, policy: Policy, fact: Fact) -> Question {
   proved require is_open(case, fact)
 
-  claim result.fact == fact and result.is_complete(case, limits) and result.runs_from_the_ends(case)
-  claim if is_decisive(case, limits, fact) { result.power() == :settles }
+  claim result.fact == fact and result.is_complete(case, policy) and result.runs_from_the_ends(case)
+  claim if is_decisive(case, policy, fact) { result.power() == :settles }
   claim every real: Truth {
-    if could_be(case, real) { result.is_right_for(real, limits) }
+    if could_be(case, real) { result.is_right_for(real, policy) }
   }
 
   prove every answer: Natural {
     if allows(known_of(case, fact), answer)
-        and would_decide(case, limits, fact, Estimate.exactly(answer)) {
-      run_decides(case, limits, fact, :lowest, answer)
-        or run_decides(case, limits, fact, :highest, answer)
+        and would_decide(case, policy, fact, Estimate.exactly(answer)) {
+      run_decides(case, policy, fact, :lowest, answer)
+        or run_decides(case, policy, fact, :highest, answer)
     }
   } by {
-    deciding_answer_is_in_a_run(case, limits, fact, answer)
+    deciding_answer_is_in_a_run(case, policy, fact, answer)
   }
 
   question = Question {
     fact,
-    if_low: widest_outcome(case, limits, fact, :lowest),
-    if_high: widest_outcome(case, limits, fact, :highest),
+    if_low: widest_outcome(case, policy, fact, :lowest),
+    if_high: widest_outcome(case, policy, fact, :highest),
   }
 
-  proof decisive_fact_settles(case, limits, question)
+  proof decisive_fact_settles(case, policy, question)
   question
 }
 
 // Returns a question for each open fact, the most useful first, or none for a case that's decided.
-pub fn to_settle(case: Case, limits: [Natural]) -> List<Question> {
+pub fn to_settle(case: Case, policy: Policy) -> List<Question> {
   // Each answer gives the verdict that's promised, and a question that settles leaves no answer
   // out.
   claim every question in result {
     every real: Truth {
-      if could_be(case, real) { question.is_right_for(real, limits) }
+      if could_be(case, real) { question.is_right_for(real, policy) }
     }
   }
 
@@ -269,27 +270,27 @@ pub fn to_settle(case: Case, limits: [Natural]) -> List<Question> {
   claim every question in result { is_open(case, question.fact) }
 
   claim every question in result {
-    question.is_complete(case, limits) and question.runs_from_the_ends(case)
+    question.is_complete(case, policy) and question.runs_from_the_ends(case)
   }
 
   // A fact that settles the case is said to, and the first question is about such a fact.
   claim every fact: Fact {
-    if is_open(case, fact) and is_decisive(case, limits, fact) {
+    if is_open(case, fact) and is_decisive(case, policy, fact) {
       (any question in result { question.fact == fact and question.power() == :settles })
         and result[0].power() == :settles
     }
   }
 
   // A case that could go either way always has something to ask, and no open fact is left out.
-  claim result.is_empty() == not (could_qualify(case, limits) and could_be_over(case, limits))
+  claim result.is_empty() == not (could_qualify(case, policy) and could_be_over(case, policy))
   claim every fact: Fact {
     if not result.is_empty() and is_open(case, fact) {
       any question in result { question.fact == fact }
     }
   }
 
-  if screening.verdict(case, limits) != :undecided { return [] }
+  if screening.verdict(case, policy) != :undecided { return [] }
 
-  questions = open_facts(case).map(fact => question_about(case, limits, fact))
+  questions = open_facts(case).map(fact => question_about(case, policy, fact))
   questions.sorted_by(question => Int(question.power()))
 }

@@ -2,7 +2,7 @@ import ./builders { applicant, between, child, earning, monthly, partner }
 import ./case { Person }
 import ./model
 
-const office: List<Natural> = [1000, 1500, 2000]
+const office = Policy([1000, 1500, 2000])
 
 fn missing() -> List<Entry> { [monthly(Estimate.unknown())] }
 fn from(low: Natural) -> Estimate { Estimate { low, high: none } }
@@ -21,7 +21,7 @@ test "the only missing income settles the case, at the cent that reaches the lim
   expect questions[0].power() == :settles
 }
 
-test "custody settles a case that's between two limits" {
+test "custody settles a case that's between two policy" {
   expect to_settle(applicant(earning(1200), [child(between(100, 200))]), office) == [
     Question {
       fact: :nights(0),
@@ -74,9 +74,9 @@ fn promised(question: Question, answer: Natural) -> Verdict {
 // The model's thresholds are all below `plenty`.
 test "each answer does just what its question says" (drawn: model.Drawn, picked: u16) {
   case = drawn.case()
-  limits = drawn.monthly_limits()
-  questions = to_settle(case, limits)
-  expect questions.is_empty() == (model.verdict(case, limits) != :undecided)
+  policy = drawn.policy()
+  questions = to_settle(case, policy)
+  expect questions.is_empty() == (model.verdict(case, policy) != :undecided)
 
   for question in questions {
     open = estimate_of(case, question.fact)
@@ -85,7 +85,7 @@ test "each answer does just what its question says" (drawn: model.Drawn, picked:
     first_high = question.if_high?.answers.low else top
     edges = [open.low, last_low, last_low + 1, first_high - 1, first_high, top, picked % 400]
     for answer in edges.filter(edge => open.low <= edge <= top) {
-      verdict = model.verdict(answered(case, question.fact, Estimate.exactly(answer)), limits)
+      verdict = model.verdict(answered(case, question.fact, Estimate.exactly(answer)), policy)
       expect verdict == promised(question, answer)
       expect verdict != :undecided or question.power() != :settles
     }

@@ -4,6 +4,7 @@ import unicode
 import ./case { Case, Entry, Membership, Natural }
 import ./income { Range }
 import ./old_screener { OldResult }
+import ./policy { Policy }
 import ./questions { Fact, Question }
 import ./results { Screened }
 import ./screening { Comparison, Verdict }
@@ -179,13 +180,13 @@ pub proof fn opposing_income_is_never_shown(
   b: Case,
   old_a: OldResult,
   old_b: OldResult,
-  limits: [Natural],
+  policy: Policy,
 ) {
-  require differ_only_in_opposing_income(a, b) and limits.size > a.people.size
+  require differ_only_in_opposing_income(a, b) and policy.limits.size > a.people.size
   require any person in a.people { person.is_opposing_party }
   require old_a.is_eligible == old_b.is_eligible
 
-  claim if Screened(a, old_a, limits) returns from_a and Screened(b, old_b, limits) returns from_b {
+  claim if Screened(a, old_a, policy) returns from_a and Screened(b, old_b, policy) returns from_b {
     from_a == from_b
       and working(from_a) == working(from_b)
       and summary([from_a]) == summary([from_b])

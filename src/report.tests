@@ -2,7 +2,7 @@ import ./builders { applicant, between, monthly, partner }
 
 fn screened(take case: Case) -> Screened {
   before = OldResult { is_eligible: true, household_size: 1, income: 0, limit: 1000 }
-  Screened(case, before, [1000, 1500])
+  Screened(case, before, Policy([1000, 1500]))
 }
 
 test "dollars have commas and two places" {

@@ -4,6 +4,7 @@
 // question or line of the report can depend on it.
 import ./case { Case, Natural, Person }
 import ./old_screener { OldResult }
+import ./policy { Policy }
 import ./questions { Question }
 import ./screening { Comparison, Verdict }
 import ./truth {
@@ -38,31 +39,31 @@ fn without_opposing_income(take case: Case) -> Case {
   case
 }
 
-pub fn Screened.new(take known: Case, before: OldResult, limits: [Natural]) -> Screened {
-  require limits.size > known.people.size
+pub fn Screened.new(take known: Case, before: OldResult, policy: Policy) -> Screened {
+  require policy.limits.size > known.people.size
 
   // What's kept for the report is true of the case as it was read.
-  claim (result.verdict == :eligible) == not could_be_over(old known, limits)
-  claim (result.verdict == :ineligible) == not could_qualify(old known, limits)
+  claim (result.verdict == :eligible) == not could_be_over(old known, policy)
+  claim (result.verdict == :ineligible) == not could_qualify(old known, policy)
   claim if lacks_income((old known).income, (old known).people) { result.verdict != :eligible }
   claim result.to_ask.is_empty() == (result.verdict != :undecided)
   claim every question in result.to_ask {
     every real: Truth {
-      if could_be(old known, real) { question.is_right_for(real, limits) }
+      if could_be(old known, real) { question.is_right_for(real, policy) }
     }
   }
 
   claim result.case == without_opposing_income(old known)
-  claim result.verdict == screening.verdict(result.case, limits)
-  claim result.comparisons == screening.compare(result.case, limits)
-  claim result.to_ask == questions.to_settle(result.case, limits)
+  claim result.verdict == screening.verdict(result.case, policy)
+  claim result.comparisons == screening.compare(result.case, policy)
+  claim result.to_ask == questions.to_settle(result.case, policy)
   claim result.old_verdict == if before.is_eligible { :eligible } else { :ineligible }
 
   case = without_opposing_income(known)
   has_opponent = case.people.any(person => person.is_opposing_party)
-  verdict = screening.verdict(case, limits)
-  comparisons = screening.compare(case, limits)
-  to_ask = questions.to_settle(case, limits)
+  verdict = screening.verdict(case, policy)
+  comparisons = screening.compare(case, policy)
+  to_ask = questions.to_settle(case, policy)
   Screened {
     case,
     old_verdict: if before.is_eligible { :eligible } else { :ineligible },

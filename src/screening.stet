@@ -6,6 +6,7 @@ import ./case { Case, Natural }
 import ./extremes { Aim, can_happen, case_reaches_its_end, is_share_of }
 import ./household
 import ./income { Range }
+import ./policy { Policy }
 import ./truth {
   Truth, are_exact, could_be, could_be_over, could_qualify, countable_income, is_fully_known,
   lacks_income, member_count, qualifies,
@@ -16,16 +17,15 @@ pub type Verdict = eligible | ineligible | undecided
 // One size that the household could be, with its yearly countable income and its monthly limit.
 pub data Comparison { size: Size, countable: Range, monthly_limit: Natural }
 
-// `limits[n]` is the monthly limit for the applicant and n other people.
-pub fn compare(case: Case, limits: [Natural]) -> List<Comparison> {
-  require limits.size > case.people.size
+pub fn compare(case: Case, policy: Policy) -> List<Comparison> {
+  require policy.limits.size > case.people.size
 
   // The true size has a row, with that size's limit and a range that holds the true income.
   claim every real: Truth {
     if could_be(case, real) {
       any row in result {
         row.size == 1 + member_count(real.people)
-          and row.monthly_limit == limits[member_count(real.people)]
+          and row.monthly_limit == policy.limits[member_count(real.people)]
           and row.countable.covers(countable_income(real))
       }
     }
@@ -33,7 +33,7 @@ pub fn compare(case: Case, limits: [Natural]) -> List<Comparison> {
 
   // Each row has its own size's limit, and both ends of its range could really happen.
   claim every row in result {
-    row.size >= 1 and limits.get(row.size - 1) == row.monthly_limit
+    row.size >= 1 and policy.limits.get(row.size - 1) == row.monthly_limit
   }
 
   claim every aim: Aim {
@@ -49,7 +49,7 @@ pub fn compare(case: Case, limits: [Natural]) -> List<Comparison> {
     Comparison {
       size,
       countable: possible.incomes[k].less(deductions),
-      monthly_limit: limits[size - 1],
+      monthly_limit: policy.limits[size - 1],
     }
   })
 
@@ -70,18 +70,18 @@ fn Comparison.is_within(self) -> Bool {
   @countable.high is some(highest) and highest <= @yearly_limit()
 }
 
-pub fn verdict(case: Case, limits: [Natural]) -> Verdict {
-  require limits.size > case.people.size
+pub fn verdict(case: Case, policy: Policy) -> Verdict {
+  require policy.limits.size > case.people.size
 
   // Nobody is turned away who could be within the limit, and nobody is accepted who could be over.
   claim every real: Truth {
     if could_be(case, real) {
-      if qualifies(real, limits) { result != :ineligible } else { result != :eligible }
+      if qualifies(real, policy) { result != :ineligible } else { result != :eligible }
     }
   }
 
   // Nobody is left waiting whose open facts can't change the answer.
-  claim (result == :undecided) == (could_qualify(case, limits) and could_be_over(case, limits))
+  claim (result == :undecided) == (could_qualify(case, policy) and could_be_over(case, policy))
 
   // Missing income is never taken as zero, or as any other amount that would pass.
   claim if lacks_income(case.income, case.people) { result != :eligible }
@@ -91,15 +91,15 @@ pub fn verdict(case: Case, limits: [Natural]) -> Verdict {
     result != :undecided
   }
 
-  comparisons = compare(case, limits)
+  comparisons = compare(case, policy)
   prove every row in comparisons {
-    if not row.is_over() { could_qualify(case, limits) }
+    if not row.is_over() { could_qualify(case, policy) }
   } by {
     prove can_happen(case, row.size - 1, row.countable, Aim { is_up: false, plenty: 0 })
   }
 
   prove every row in comparisons {
-    if not row.is_within() { could_be_over(case, limits) }
+    if not row.is_within() { could_be_over(case, policy) }
   } by {
     prove can_happen(case, row.size - 1, row.countable, Aim {
       is_up: true,
@@ -112,13 +112,13 @@ pub fn verdict(case: Case, limits: [Natural]) -> Verdict {
 }
 
 // The opposing party's income changes no figure and no verdict, whatever it is, and known or not.
-pub proof fn opposing_income_is_ignored(a: Case, b: Case, limits: [Natural]) {
-  require limits.size > a.people.size and a.people.size == b.people.size
+pub proof fn opposing_income_is_ignored(a: Case, b: Case, policy: Policy) {
+  require policy.limits.size > a.people.size and a.people.size == b.people.size
   require a.income == b.income and a.deductions == b.deductions
   require every i in 0..a.people.size {
     a.people[i] == b.people[i] or (a.people[i].is_opposing_party and b.people[i].is_opposing_party)
   }
 
-  claim compare(a, limits) == compare(b, limits)
-  claim verdict(a, limits) == verdict(b, limits)
+  claim compare(a, policy) == compare(b, policy)
+  claim verdict(a, policy) == verdict(b, policy)
 }

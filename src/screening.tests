@@ -2,7 +2,7 @@ import ./builders { applicant, between, child, earning, monthly, partner }
 import ./case { Estimate, Person }
 import ./model
 
-const office: List<Natural> = [1000, 1500, 2000]
+const office = Policy([1000, 1500, 2000])
 
 test "income at the limit is eligible, and a cent more isn't" {
   expect verdict(applicant(earning(1000)), office) == :eligible
@@ -14,8 +14,8 @@ test "income at the limit is eligible, and a cent more isn't" {
 test "rounding each irregular payment down can let in someone who's a few cents a year over" {
   payment = case.Entry { label: "tips", amount: Estimate.exactly(38_077), period: :once_in(8) }
   lump = case.Entry { ..payment, amount: Estimate.exactly(8 * 38_077) }
-  expect verdict(applicant(List.filled(8, payment)), [165_000]) == :eligible
-  expect verdict(applicant([lump]), [165_000]) == :ineligible
+  expect verdict(applicant(List.filled(8, payment)), Policy([165_000])) == :eligible
+  expect verdict(applicant([lump]), Policy([165_000])) == :ineligible
 }
 
 test "missing income is undecided, unless what's known is already too much" {
@@ -57,6 +57,5 @@ test "a size that's reached in two ways covers both" {
 }
 
 test "the verdict is the one that trying every outcome gives" (drawn: model.Drawn) {
-  expect verdict(drawn.case(), drawn.monthly_limits())
-    == model.verdict(drawn.case(), drawn.monthly_limits())
+  expect verdict(drawn.case(), drawn.policy()) == model.verdict(drawn.case(), drawn.policy())
 }

@@ -1,6 +1,7 @@
 // The terms that the claims use. They restate the rules for a case in which everything is known,
 // and call none of the code that they judge.
 import ./case { Case, Entry, Estimate, Natural, Period, Person, Relationship }
+import ./policy { Policy }
 
 // One way that a case could turn out. Its numbers have no limit, since a missing amount has none.
 pub spec data Truth {
@@ -75,8 +76,8 @@ pub spec fn countable_income(truth: Truth) -> Int {
   max(true_total(truth.income) + members_income(truth.people) - true_total(truth.deductions), 0)
 }
 
-pub spec fn qualifies(truth: Truth, monthly_limits: [Natural]) -> Bool {
-  monthly_limits.get(member_count(truth.people)) is some(limit)
+pub spec fn qualifies(truth: Truth, policy: Policy) -> Bool {
+  policy.limits.get(member_count(truth.people)) is some(limit)
     and countable_income(truth) <= limit * 12
 }
 
@@ -110,14 +111,12 @@ pub spec fn is_fully_known(own: [Entry], others: [Person]) -> Bool {
   }
 }
 
-pub spec fn could_qualify(known: Case, monthly_limits: [Natural]) -> Bool {
-  any truth: Truth { could_be(known, truth) and qualifies(truth, monthly_limits) }
+pub spec fn could_qualify(known: Case, policy: Policy) -> Bool {
+  any truth: Truth { could_be(known, truth) and qualifies(truth, policy) }
 }
 
-pub spec fn could_be_over(known: Case, monthly_limits: [Natural]) -> Bool {
-  any truth: Truth {
-    could_be(known, truth) and not qualifies(truth, monthly_limits)
-  }
+pub spec fn could_be_over(known: Case, policy: Policy) -> Bool {
+  any truth: Truth { could_be(known, truth) and not qualifies(truth, policy) }
 }
 
 pub spec fn differ_only_in_opposing_income(a: Case, b: Case) -> Bool {
