@@ -1,7 +1,7 @@
 // Works out the whole report for an invented office the slow way, from README.md and NOTES.md. It
 // shares no code with the program, or with the old screener. Amounts are in cents.
 import unicode
-import ./invented { Applicant, Line, Office, Other, Typed }
+import ./invented { Applicant, BySize, Line, Office, Other, Typed }
 
 type Kind = income | deduction | nights
 
@@ -125,17 +125,29 @@ fn Blank.yearly(self) -> (Int, Int) {
   (@low * times / @weeks, @high.map(high => high * times / @weeks) else endless)
 }
 
-fn Office.limit(self, size: Int) -> Int {
-  var limit = 0
-  for at in 0..size { limit = @by_size.get(at) else (limit + @additional) }
-  limit
+fn BySize.amount(self, size: Int) -> Int {
+  var amount = 0
+  for at in 0..size { amount = @rows.get(at) else (amount + @additional) }
+  amount
 }
 
-// The least and most countable yearly income at one size.
-data Row { size: Int, least: Int, most: Int }
+fn Office.limit(self, size: Int) -> Int { @limits.amount(size) }
+
+fn Office.countable(self, size: Int, gross: Int, deductions: Int) -> Int {
+  if @ceiling is some(ceiling) and gross > ceiling.amount(size) * 12 { return gross }
+  max(gross - deductions, 0)
+}
+
+// The least and most that some amounts come to in a year.
+fn added_up(blanks: [Blank]) -> (Int, Int) {
+  (blanks.sum(blank => blank.yearly().0), blanks.sum(blank => blank.yearly().1))
+}
+
+// The least and most countable yearly income of one household, and the same of its gross income.
+data Row { size: Int, least: Int, most: Int, gross: (Int, Int) }
 
 // Tries every household that the nights allow.
-fn rows_of(blanks: [Blank]) -> List<Row> {
+fn rows_of(office: Office, blanks: [Blank]) -> List<Row> {
   var households: List<List<Int>> = [[]]
   for blank in blanks {
     if blank.kind != :nights { continue }
@@ -145,25 +157,24 @@ fn rows_of(blanks: [Blank]) -> List<Row> {
     if (blank.high else 366) >= 182 { households.append(joined) }
   }
 
+  deductions = added_up(blanks.filter(blank => blank.kind == :deduction))
   var rows = List<Row>()
   for members in households {
-    var least = 0, most = 0
-    for blank in blanks {
-      if blank.kind == :nights or (blank.person is some(at) and not members.has(at)) { continue }
+    size = 1 + members.size
+    gross = added_up(blanks.filter(blank => {
+      blank.kind == :income and if blank.person is some(at) { members.has(at) } else { true }
+    }))
 
-      (low, high) = blank.yearly()
-      least += if blank.kind == :income { low } else { -high }
-      most += if blank.kind == :income { high } else { -low }
-    }
-
-    rows.push(Row { size: 1 + members.size, least: max(least, 0), most: max(most, 0) })
+    least = office.countable(size, gross.0, deductions.1)
+    most = office.countable(size, gross.1, deductions.0)
+    rows.push(Row { size, least, most, gross })
   }
 
   rows.sorted_by(row => row.size)
 }
 
 fn verdict(office: Office, blanks: [Blank]) -> Text {
-  rows = rows_of(blanks)
+  rows = rows_of(office, blanks)
   if rows.all(row => row.most <= office.limit(row.size) * 12) { return "eligible" }
   if rows.all(row => row.least > office.limit(row.size) * 12) { "ineligible" } else { "undecided" }
 }
@@ -197,15 +208,25 @@ fn monthly(least: Int, most: Int) -> Text {
   if most == least { low } else { "{low} to {dollars(most.ceil_div(12))}" }
 }
 
-// Each size, with its income and its limit as they're printed.
+fn widest(ranges: [(Int, Int)]) -> Text {
+  least = ranges.map(range => range.0).sorted()[0]
+  most = ranges.map(range => range.1).sorted()[ranges.size - 1]
+  monthly(least, most)
+}
+
+// Each size, with its income and its limit as they're printed, and then any gross and ceiling.
 fn printed_rows(office: Office, blanks: [Blank]) -> List<List<Text>> {
-  rows = rows_of(blanks)
+  rows = rows_of(office, blanks)
   var printed = List<List<Text>>()
   for size in rows[0].size..=rows[rows.size - 1].size {
     alike = rows.filter(row => row.size == size)
-    least = alike.map(row => row.least).sorted()[0]
-    most = alike.map(row => row.most).sorted()[alike.size - 1]
-    printed.push(["{size}", monthly(least, most), dollars(office.limit(size))])
+    countable = widest(alike.map(row => (row.least, row.most)))
+    var cells: List<Text> = ["{size}", countable, dollars(office.limit(size))]
+    if office.ceiling is some(ceiling) {
+      cells.append([widest(alike.map(row => row.gross)), dollars(ceiling.amount(size))])
+    }
+
+    printed.push(cells)
   }
 
   printed
@@ -275,6 +296,7 @@ fn questions(office: Office, applicant: Applicant) -> Text {
 
 pub fn summary(office: Office) -> Text {
   var cells: List<List<Text>> = [["ID", "Name", "Old", "New", "Size", "Monthly income", "Limit"]]
+  if office.ceiling is not none { cells[0].append(["Gross income", "Ceiling"]) }
   var changes = List<Text>(), to_ask = ""
   for applicant in office.applicants {
     before = old_verdict(office, applicant)
@@ -299,7 +321,8 @@ pub fn summary(office: Office) -> Text {
   counts = ["eligible", "ineligible", "undecided"].map(
     now => "{changes.count(each => each == now)} to {now}"
   )
-  unicode.format_table(cells, [:left, :left, :left, :left, :right, :right, :right])
+  sides = List.filled_by(cells[0].size, at => if at < 4 { unicode.Align.left } else { :right })
+  unicode.format_table(cells, sides)
     + "\n* Changed for {changes.size} of {office.applicants.size}: {counts.join(", ")}.\n{to_ask}"
 }
 
@@ -321,7 +344,8 @@ pub fn working(office: Office, applicant: Applicant) -> Text {
 
   text.add("  New: {verdict(office, blanks)}\n")
   for row in printed_rows(office, blanks) {
-    text.add("    household of {row[0]}, {row[1]} against {row[2]}\n")
+    gross = if row.size > 3 { "; gross {row[3]} against a ceiling of {row[4]}" } else { "" }
+    text.add("    household of {row[0]}, {row[1]} against {row[2]}{gross}\n")
   }
 
   text.add("  Old: {old_verdict(office, applicant)}\n")

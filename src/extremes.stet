@@ -3,6 +3,7 @@
 import ./case { Case, Entry, Person }
 import ./household { Share }
 import ./income { Range }
+import ./policy { Policy }
 import ./screening { Comparison }
 import ./truth {
   TrueEntry, TruePerson, Truth, could_be, countable_income, entries_allow, has_missing, in_a_year,
@@ -152,11 +153,17 @@ proof fn people_reach_their_end(people: [Person], shares: [Share], members: Int,
 }
 
 // Whether the case could turn out with this many members, at the aim's end of `countable`.
-pub spec fn can_happen(case: Case, members: Int, countable: Range, aim: Aim) -> Bool {
+pub spec fn can_happen(
+  case: Case,
+  policy: Policy,
+  members: Int,
+  countable: Range,
+  aim: Aim,
+) -> Bool {
   any real: Truth {
     could_be(case, real)
       and member_count(real.people) == members
-      and aim.score(countable_income(real)) >= aim.end_score(countable)
+      and aim.score(countable_income(real, policy)) >= aim.end_score(countable)
   }
 }
 
@@ -172,6 +179,7 @@ spec fn is_left_after(left: Range, gross: Range, deductions: Range) -> Bool {
 // The deductions go the other way from the income, and whichever has no top outweighs the other.
 pub proof fn case_reaches_its_end(
   case: Case,
+  policy: Policy,
   own: Range,
   shares: [Share],
   gross: Range,
@@ -185,7 +193,7 @@ pub proof fn case_reaches_its_end(
   require every any_aim: Aim { can_reach(gross, own, shares, row.size - 1, any_aim) }
   require is_left_after(row.countable, gross, deductions)
 
-  claim can_happen(case, row.size - 1, row.countable, aim)
+  claim can_happen(case, policy, row.size - 1, row.countable, aim)
 
   income_aim = Aim { is_up: aim.is_up, plenty: aim.plenty + max(deductions.low, 0) }
   deductions_aim = Aim { is_up: not aim.is_up, plenty: max(gross.low, 0) }
@@ -200,5 +208,5 @@ pub proof fn case_reaches_its_end(
   }
 
   prove could_be(case, real) and member_count(real.people) == row.size - 1
-  prove aim.score(countable_income(real)) >= aim.end_score(row.countable)
+  prove aim.score(countable_income(real, policy)) >= aim.end_score(row.countable)
 }

@@ -28,6 +28,17 @@ pub fn Range.less(self, deductions: Range) -> Range {
   Range { low, high }
 }
 
+// What's left if only an income within the ceiling gets `deductions`. More income never leaves
+// less, so the ends of the range still give the ends of what's left.
+pub fn Range.countable(self, deductions: Range, monthly_ceiling: Natural?) -> Range {
+  left = @less(deductions)
+  ceiling = i128(monthly_ceiling else return left) * 12
+  Range {
+    low: if @low > ceiling { @low } else { left.low },
+    high: if @high is some(most) and most > ceiling { most } else { left.high },
+  }
+}
+
 // An irregular payment is rounded down, in the applicant's favor, by less than a cent a year.
 fn yearly_cents(cents: Natural, period: Period) -> i128 {
   claim result == in_a_year(cents, period)

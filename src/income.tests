@@ -38,3 +38,11 @@ test "either of two ranges lies between their outer ends" {
   expect pay.or_else(Range { low: 150, high: 300 }) == Range { low: 100, high: 300 }
   expect pay.or_else(Range { low: 50, high: none }) == Range { low: 50, high: none }
 }
+
+test "only the part of a range that's within the ceiling gets deductions" {
+  pay = Range { low: 120, high: 240 }
+  costs = Range { low: 10, high: 30 }
+  expect pay.countable(costs, each(none, 20)) == Range { low: 90, high: 230 }
+  expect pay.countable(costs, each(10, 19)) == Range { low: 90, high: 240 }
+  expect pay.countable(costs, 9) == pay
+}

@@ -1,4 +1,4 @@
-// Invents an office's limits and its applicants, and writes them as the two files. They use every
+// Invents an office's limits and its applicants, and writes them as files. They use every
 // part of README.md's format, and none of the program's types. Amounts are in cents.
 import json
 import random { Rng }
@@ -27,7 +27,11 @@ pub data Applicant {
   deductions: List<Line>?,
 }
 
-pub data Office { by_size: List<Int>, additional: Int, applicants: List<Applicant> }
+pub data BySize { rows: List<Int>, additional: Int }
+pub data Office { limits: BySize, applicants: List<Applicant>, ceiling: BySize? = none }
+
+// Which of the options that limit deductions an office uses.
+pub type Uses = neither | ceiling
 
 fn pick<T: Copy>(edit rng: Rng, choices: [T]) -> T { choices[rng.below(choices.size)] }
 
@@ -105,15 +109,25 @@ fn other(edit rng: Rng, name: Str) -> Other {
   }
 }
 
-// The limits needn't rise, and the table may be shorter than a household.
-pub fn office(seed: Int, applicants: Size) -> Office {
+// Some ceilings equal their limits, and the table may be a row longer than theirs.
+fn ceiling_above(edit rng: Rng, limits: BySize) -> BySize {
+  var rows = limits.rows.map(limit => limit + cents(edit rng, 50_000))
+  if rng.chance(0.5) {
+    rows.push(rows[rows.size - 1] + limits.additional + cents(edit rng, 50_000))
+  }
+
+  BySize { rows, additional: limits.additional + cents(edit rng, 20_000) }
+}
+
+// The limits needn't rise, and the table may be shorter than a household. A seed gives the same
+// limits and applicants whatever the office uses.
+pub fn office(seed: Int, applicants: Size, options: Uses = :neither) -> Office {
   var rng = random.new(seed)
-  Office {
-    by_size: List.filled_by(
-      1 + rng.below(4),
-      at => 60_000 + at * 40_000 + cents(edit rng, 100_000),
-    ),
-    additional: cents(edit rng, 100_000),
+  var made = Office {
+    limits: BySize {
+      rows: List.filled_by(1 + rng.below(4), at => 60_000 + at * 40_000 + cents(edit rng, 100_000)),
+      additional: cents(edit rng, 100_000),
+    },
     applicants: List.filled_by(applicants, number => Applicant {
       id: "A{number}",
       name: "Ann {number}",
@@ -122,6 +136,10 @@ pub fn office(seed: Int, applicants: Size) -> Office {
       deductions: deductions(edit rng),
     }),
   }
+
+  ceiling = ceiling_above(edit rng, made.limits)
+  if options == :ceiling { made.ceiling = ceiling }
+  made
 }
 
 fn plain_dollars(in_cents: Int) -> Text {
@@ -132,9 +150,9 @@ fn plain_dollars(in_cents: Int) -> Text {
   }
 }
 
-pub fn Office.limits_csv(self) -> Text {
+pub fn BySize.csv(self) -> Text {
   var csv = "household_size,monthly_limit\n"
-  for at, limit in @by_size { csv.add("{at + 1},{plain_dollars(limit)}\n") }
+  for at, limit in @rows { csv.add("{at + 1},{plain_dollars(limit)}\n") }
   "{csv}additional,{plain_dollars(@additional)}\n"
 }
 

@@ -1,12 +1,13 @@
-// screen LIMITS APPLICANTS [--explain ID]
+// screen LIMITS APPLICANTS [--ceiling FILE] [--explain ID]
 //
 // Screens each applicant with the old Python module and with the new rules, and prints both.
 import cli
 import io
 import system
+import ./case { Case, Natural }
 import ./intake
 import ./old_screener { OldScreener }
-import ./policy { Policy }
+import ./policy { CeilingBelowLimit, Policy }
 import ./report
 import ./results { Screened }
 
@@ -14,11 +15,15 @@ import ./results { Screened }
 data Options {
   limits: cli.File,      // the office's monthly limits, as CSV
   applicants: cli.File,  // the applicants, as JSON
+  ceiling: cli.File?,    // monthly gross incomes above which nothing is deducted, as CSV
   explain: Text?,        // show the working for one applicant
 }
 
 Options is cli.Cli {
-  limits as "LIMITS", applicants as "APPLICANTS", explain as "--explain ID"
+  limits as "LIMITS",
+  applicants as "APPLICANTS",
+  ceiling as "--ceiling FILE",
+  explain as "--explain ID"
 }
 
 // The ways that a run can fail. Each one holds the message for the user.
@@ -28,20 +33,48 @@ fn read(file: cli.File) -> Text {
   io.read_text(file.path()) catch e { fail Failure.read_failed("{e}") }
 }
 
-fn screen(limits_csv: Str, applicants_json: Str) -> List<Screened> {
-  cases = intake.read_cases(applicants_json) catch e { fail Failure.bad_input("applicants: {e}") }
-  most_people = cases.map(case => case.people.size).max() else 0
-  (limits, old_results) = (
-    OldScreener.monthly_limits(limits_csv, most_people + 1),
-    OldScreener.screen_all(limits_csv, applicants_json),
-  ) catch e {
+// What's in the files that the options name.
+data Files { limits: Text, applicants: Text, ceiling: Text? }
+
+fn read_files(options: Options) -> Files {
+  Files {
+    limits: read(options.limits),
+    applicants: read(options.applicants),
+    ceiling: options.ceiling.map(file => read(file)),
+  }
+}
+
+// Looks up each size from 1 to `largest`, in the table that messages call `name`.
+fn look_up(name: Str, csv: Str, largest: Size) -> List<Natural> {
+  amounts = OldScreener.monthly_limits(csv, largest) catch e {
+    fail Failure.bad_input("{name}: {e.message}")
+  }
+
+  if amounts.size != largest { panic("the old screener gives a limit for each size") }
+  amounts
+}
+
+fn policy_for(cases: [Case], files: Files) -> Policy {
+  largest = 1 + (cases.map(case => case.people.size).max() else 0)
+  var policy = Policy(look_up("limits", files.limits, largest))
+  if files.ceiling is some(csv) {
+    policy = policy.with_ceilings(look_up("ceiling", csv, largest)) catch CeilingBelowLimit(low) {
+      fail Failure.bad_input(
+        "ceiling: the ceiling for household size {low.household_size} is below the limit"
+      )
+    }
+  }
+
+  policy
+}
+
+fn screen(take cases: List<Case>, policy: Policy, files: Files) -> List<Screened> {
+  old_results = OldScreener.screen_all(files.limits, files.applicants) catch e {
     fail Failure.bad_input("limits: {e.message}")
   }
 
-  if limits.size != most_people + 1 { panic("the old screener gives a limit for each size") }
   if old_results.size != cases.size { panic("the old screener answers for each applicant") }
 
-  policy = Policy(limits)
   var results = List<Screened>()
   for at, case in take cases { results.push(Screened(case, old_results[at], policy)) }
   results
@@ -54,8 +87,16 @@ fn explain(results: [Screened], id: Str) -> Text {
 }
 
 fn run(options: Options) {
-  results = screen(read(options.limits), read(options.applicants))
-  output = if options.explain is some(id) { explain(results, id) } else { report.summary(results) }
+  files = read_files(options)
+  cases = intake.read_cases(files.applicants) catch e { fail Failure.bad_input("applicants: {e}") }
+  policy = policy_for(cases, files)
+  results = screen(cases, policy, files)
+  output = if options.explain is some(id) {
+    explain(results, id)
+  } else {
+    report.summary(results, policy)
+  }
+
   io.with_stdout(printer => printer(output)) catch e {
     fail Failure.write_failed("the output is incomplete: {e.text()}")
   }

@@ -1,7 +1,7 @@
 // These tests run the real main, and the real Python module, on a simulated machine.
 import server/scenarios { CommandResult, run_command, write_file }
 import ./by_hand
-import ./invented { Office }
+import ./invented { Office, Uses }
 
 const sample_limits: Str = embed "../samples/limits.csv"
 const sample_applicants: Str = embed "../samples/applicants.json"
@@ -110,20 +110,27 @@ test "no figure that's printed depends on the opposing party's income" with scen
   })
 }
 
+// The office's options, for the files that `with_office` writes.
+fn Office.flags(self) -> Text {
+  if @ceiling is none { "" } else { " --ceiling ceiling" }
+}
+
 fn with_office(office: Office, scene: fn()) {
   with_samples(() => {
-    write_file("limits", office.limits_csv())
+    write_file("limits", office.limits.csv())
+    if office.ceiling is some(ceiling) { write_file("ceiling", ceiling.csv()) }
     write_file("applicants", office.applicants_json())
     scene()
   })
 }
 
 test "every printed line is the one that's worked out by hand" (seed: u32) with scenarios {
-  office = invented.office(seed, 6)
+  office = invented.office(seed, 6, each(Uses.all))
   with_office(office, () => {
-    expect run_command("limits applicants") == CommandResult { stdout: by_hand.summary(office) }
+    expect run_command("limits applicants{office.flags()}")
+      == CommandResult { stdout: by_hand.summary(office) }
     for applicant in office.applicants {
-      expect run_command("limits applicants --explain {applicant.id}")
+      expect run_command("limits applicants{office.flags()} --explain {applicant.id}")
         == CommandResult { stdout: by_hand.working(office, applicant) }
     }
   })
@@ -168,9 +175,22 @@ test "a large invented caseload has every kind of line, and each is right" with 
   })
 }
 
+test "the same caseload is right with each option, which changes some of its verdicts"
+    with scenarios {
+  office = invented.office(1, 600, each(Uses.all[1..]))
+  expected = by_hand.summary(office)
+  tally =
+    expected.lines().first_where(line => line.starts_with("* Changed")) else panic("it's there")
+  expect not by_hand.summary(invented.office(1, 600)).contains(tally)
+  with_office(office, () => {
+    expect run_command("limits applicants{office.flags()}") == CommandResult { stdout: expected }
+  })
+}
+
 test "no two questions about a case read alike" (seed: u32) with scenarios {
-  with_office(invented.office(seed, 20), () => {
-    printed = run_command("limits applicants")
+  office = invented.office(seed, 20, each(Uses.all))
+  with_office(office, () => {
+    printed = run_command("limits applicants{office.flags()}")
     expect printed.exit_code == 0
     for paragraph in printed.stdout.split_text("\n\n") {
       subjects = paragraph.lines().filter_map(line => line.cut(':').1?.lower_ascii())
@@ -196,14 +216,148 @@ fn with_opposing_income(take office: Office, theirs: Office) -> Office {
 test "whatever the case, nothing that's printed depends on the opposing party's income" (
   seeds: [u32; 3],
 ) with scenarios {
-  office = invented.office(seeds[0], 8)
+  office = invented.office(seeds[0], 8, each(Uses.all))
   first = with_opposing_income(office, invented.office(seeds[1], 8))
   second = with_opposing_income(office, invented.office(seeds[2], 8))
   with_office(first, () => {
     write_file("second", second.applicants_json())
-    for options in [""] + office.applicants.map(applicant => " --explain {applicant.id}") {
+    for explain in [""] + office.applicants.map(applicant => " --explain {applicant.id}") {
+      options = office.flags() + explain
       printed = run_command("limits applicants{options}")
       expect printed.exit_code == 0 and run_command("limits second{options}") == printed
     }
   })
+}
+
+const by_size = "household_size,monthly_limit\n"
+const office_ceiling = by_size + "1,2640.00\n2,3568.00\n3,4496.00\n4,5424.00\nadditional,928.00\n"
+
+fn expect_report(applicants: Str, options: Str, printed: Str) {
+  with_samples(() => {
+    write_file("applicants", applicants)
+    write_file("ceiling", office_ceiling)
+    expect run_command("limits applicants {options}") == CommandResult { stdout: "{printed}\n" }
+  })
+}
+
+test "nothing is deducted from a gross income that's over the ceiling" with scenarios {
+  applicants = `
+    [
+      {"id": "B1", "name": "Ada Quill", "people": [],
+       "income": [{"source": "wages", "amount": 2640, "per": "month"}],
+       "deductions": [{"kind": "medical", "amount": 1000, "per": "month"}]},
+      {"id": "B2", "name": "Ben Marsh", "people": [],
+       "income": [{"source": "wages", "amount": 2640.01, "per": "month"}],
+       "deductions": [{"kind": "medical", "amount": 1000, "per": "month"}]},
+      {"id": "B3", "name": "Cal Reed", "people": [],
+       "income": [{"source": "salary", "amount": 250000, "per": "year"}]},
+      {"id": "B4", "name": "Cora Vale",
+       "people": [
+         {"name": "Rex Vale", "relationship": "partner", "nights": 365,
+          "income": [{"source": "salary", "amount": 64000, "per": "year"}],
+          "opposing_party": true},
+         {"name": "Ivy Vale", "relationship": "child", "nights": 365, "income": []}],
+       "income": [{"source": "wages", "amount": 3000, "per": "month"}],
+       "deductions": [{"kind": "dependent_care", "amount": 800, "per": "month"}]}
+    ]
+    `
+  printed = """
+    ID  Name       Old         New         Size  Monthly income      Limit  Gross income    Ceiling
+    B1  Ada Quill  ineligible  eligible *     1       $1,640.00  $1,650.00     $2,640.00  $2,640.00
+    B2  Ben Marsh  ineligible  ineligible     1       $2,640.01  $1,650.00     $2,640.01  $2,640.00
+    B3  Cal Reed   ineligible  ineligible     1      $20,833.34  $1,650.00    $20,833.34  $2,640.00
+    B4  Cora Vale  ineligible  eligible *     2       $2,200.00  $2,230.00     $3,000.00  $3,568.00
+
+    * Changed for 2 of 4: 2 to eligible, 0 to ineligible, 0 to undecided.
+    """
+  expect_report(applicants, "--ceiling ceiling", printed)
+}
+
+test "thresholds allow for the ceiling, and each size has its own" with scenarios {
+  applicants = `
+    [
+      {"id": "C1", "name": "Dev Rowan", "people": [],
+       "income": [{"source": "wages", "amount": {"low": 550, "high": 650}, "per": "week"}],
+       "deductions": [{"kind": "medical", "amount": 1200, "per": "month"}]},
+      {"id": "C2", "name": "Eli Thorn",
+       "people": [
+         {"name": "Mia Thorn", "relationship": "child", "nights": {"low": 150, "high": 200},
+          "income": []}],
+       "income": [{"source": "wages", "amount": 3000, "per": "month"}],
+       "deductions": [{"kind": "child_support", "amount": 1400, "per": "month"}]},
+      {"id": "C3", "name": "Fay Orchard",
+       "people": [
+         {"name": "Sam Orchard", "relationship": "partner", "nights": 365, "income": null}],
+       "income": [{"source": "wages", "amount": 2000, "per": "month"}]}
+    ]
+    `
+  printed = """
+    ID  Name         Old         New          Size          Monthly income      Limit            Gross income    Ceiling
+    C1  Dev Rowan    ineligible  undecided *     1  $1,183.34 to $2,816.67  $1,650.00  $2,383.34 to $2,816.67  $2,640.00
+    C2  Eli Thorn    ineligible  undecided *     1               $3,000.00  $1,650.00               $3,000.00  $2,640.00
+                                                 2               $1,600.00  $2,230.00               $3,000.00  $3,568.00
+    C3  Fay Orchard  eligible    undecided *     2                 unknown  $2,230.00       $2,000.00 or more  $3,568.00
+
+    * Changed for 3 of 3: 0 to eligible, 0 to ineligible, 3 to undecided.
+
+    C1 Dev Rowan is undecided.
+      Settles it: Dev Rowan's wages
+        eligible if at most $609.23 a week
+        ineligible if at least $609.24 a week
+
+    C2 Eli Thorn is undecided.
+      Settles it: Mia Thorn's nights in the home
+        ineligible if at most 181 a year
+        eligible if at least 182 a year
+
+    C3 Fay Orchard is undecided.
+      May settle it: Sam Orchard's total income
+        eligible if at most $230.00 a month
+        ineligible if at least $1,568.01 a month
+      Not enough alone: total deductions
+    """
+  expect_report(applicants, "--ceiling ceiling", printed)
+}
+
+// The longest list in the samples has two people. One is the opposing party, and is counted here.
+test "a ceiling below the limit is refused, at any size up to the longest list's" with scenarios {
+  (rows, size) = each(
+    ("1,1649.99\nadditional,9000", 1),
+    ("1,2640.00\n2,2229.99\nadditional,928.00", 2),
+    ("1,1650\n2,2230\nadditional,579.99", 3),
+    ("1,0\nadditional,0", 1),
+  )
+  with_samples(() => {
+    write_file("low", by_size + rows)
+    expect run_command("limits applicants --ceiling low")
+      == refused("ceiling: the ceiling for household size {size} is below the limit")
+  })
+}
+
+test "a ceiling may equal the limit, and sizes past the longest list aren't checked"
+    with scenarios {
+  with_samples(() => {
+    write_file("equal", by_size + "1,1650\n2,2230\n3,2810\nadditional,0")
+    expect run_command("limits applicants --ceiling equal").exit_code == 0
+  })
+}
+
+test "a mistake in the ceiling's file is named, and nobody is screened" with scenarios {
+  with_samples(() => {
+    write_file("bad", office_ceiling.replace("3568.00", "3,568"))
+    expect run_command("limits applicants --ceiling bad")
+      == refused("ceiling: line 3: the limit must be dollars and cents, such as 1650.00")
+
+    expect run_command("limits applicants --ceiling x")
+      == CommandResult { exit_code: 2, stderr: "screen: \"x\": no such file or folder\n" }
+  })
+}
+
+test "the ceiling's columns are there with no applicants too" with scenarios {
+  printed = """
+    ID  Name  Old  New  Size  Monthly income  Limit  Gross income  Ceiling
+
+    * Changed for 0 of 0: 0 to eligible, 0 to ineligible, 0 to undecided.
+    """
+  expect_report("[]", "--ceiling ceiling", printed)
 }

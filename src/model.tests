@@ -14,7 +14,13 @@ data DrawnPerson { relationship: Relationship, is_opposing: Bool, stay: Stay, en
 type FewPeople = List<DrawnPerson> where it.size <= 3
 
 // The limits are in no order, since nothing says that an office's have to rise.
-pub data Drawn { own: DrawnEntry, people: FewPeople, deduction: DrawnEntry?, limits: [Small; 4] }
+pub data Drawn {
+  own: DrawnEntry,
+  people: FewPeople,
+  deduction: DrawnEntry?,
+  limits: [Small; 4],
+  headroom: [Small; 4]?,  // How far each ceiling is above its limit.
+}
 
 // More cents than all the other amounts and a limit put together, however they're paid.
 pub const plenty = 2000
@@ -59,7 +65,11 @@ pub fn Drawn.case(self) -> Case {
 pub fn Drawn.policy(self) -> Policy {
   var limits = List<Natural>()
   for limit in @limits { limits.push(limit * 3) }
-  Policy(limits)
+  headroom = @headroom else return Policy(limits)
+
+  var ceilings = List<Natural>()
+  for at, limit in limits { ceilings.push(limit + headroom[at] * 2) }
+  Policy(limits).with_ceilings(ceilings) catch _ { panic("no ceiling is below its limit") }
 }
 
 // A verdict only moves one way as an amount grows, so its ends stand for all that's between them.
@@ -108,7 +118,9 @@ fn outcomes(case: Case) -> List<(Int, Int)> {
 pub fn verdict(case: Case, policy: Policy) -> Verdict {
   var can_pass = false, can_fail = false
   for (size, gross) in outcomes(case) {
-    for deducted in yearly_totals(case.deductions, plenty * plenty * plenty) {
+    is_over_ceiling = policy.ceilings is some(ceilings) and gross > ceilings[size - 1] * 12
+    for paid in yearly_totals(case.deductions, plenty * plenty * plenty) {
+      deducted = if is_over_ceiling { 0 } else { paid }
       if gross - deducted <= policy.limits[size - 1] * 12 {
         can_pass = true
       } else {

@@ -34,12 +34,27 @@ fn monthly_range(yearly: Range) -> Text {
 }
 
 fn comparison_cells(comparison: Comparison) -> List<Text> {
-  ["{comparison.size}", monthly_range(comparison.countable), dollars(comparison.monthly_limit)]
+  var cells: List<Text> = [
+    "{comparison.size}",
+    monthly_range(comparison.countable),
+    dollars(comparison.monthly_limit),
+  ]
+  if comparison.monthly_ceiling is some(ceiling) {
+    cells.append([monthly_range(comparison.gross), dollars(ceiling)])
+  }
+
+  cells
 }
 
 // A household whose size is uncertain has a row for each size.
-fn results_table(results: [Screened]) -> Text {
+fn results_table(results: [Screened], policy: Policy) -> Text {
   var rows: List<List<Text>> = [["ID", "Name", "Old", "New", "Size", "Monthly income", "Limit"]]
+  var alignments: List<unicode.Align> = [:left, :left, :left, :left, :right, :right, :right]
+  if policy.ceilings is not none {
+    rows[0].append(["Gross income", "Ceiling"])
+    alignments.append([:right, :right])
+  }
+
   for screened in results {
     mark = if screened.has_changed() { " *" } else { "" }
     who: List<Text> = [
@@ -55,7 +70,7 @@ fn results_table(results: [Screened]) -> Text {
     }
   }
 
-  unicode.format_table(rows, [:left, :left, :left, :left, :right, :right, :right])
+  unicode.format_table(rows, alignments)
 }
 
 fn tally(results: [Screened]) -> Text {
@@ -118,8 +133,8 @@ fn what_to_ask(screened: Screened) -> Text {
   paragraph(lines)
 }
 
-pub fn summary(results: [Screened]) -> Text {
-  var sections: List<Text> = [results_table(results), tally(results)]
+pub fn summary(results: [Screened], policy: Policy) -> Text {
+  var sections: List<Text> = [results_table(results, policy), tally(results)]
   for screened in results {
     if screened.verdict == :undecided { sections.push(what_to_ask(screened)) }
   }
@@ -137,6 +152,13 @@ table standing(membership: Membership) -> Str {
 
 fn entry_lines(entries: [Entry]) -> List<Text> {
   entries.map(entry => "    {entry.label}: {monthly_range(income.yearly(entry))}")
+}
+
+fn new_working(comparison: Comparison) -> Text {
+  against = "{monthly_range(comparison.countable)} against {dollars(comparison.monthly_limit)}"
+  row = "household of {comparison.size}, {against}"
+  ceiling = comparison.monthly_ceiling else return row
+  "{row}; gross {monthly_range(comparison.gross)} against a ceiling of {dollars(ceiling)}"
 }
 
 fn old_working(screened: Screened) -> Text {
@@ -162,10 +184,7 @@ pub fn working(screened: Screened) -> Text {
   lines.append(entry_lines(case.deductions))
 
   lines.push("  New: {screened.verdict.name}")
-  for comparison in screened.comparisons {
-    against = "{monthly_range(comparison.countable)} against {dollars(comparison.monthly_limit)}"
-    lines.push("    household of {comparison.size}, {against}")
-  }
+  for comparison in screened.comparisons { lines.push("    {new_working(comparison)}") }
 
   lines.push("  Old: {screened.old_verdict.name}")
   lines.push("    {old_working(screened)}")
@@ -189,6 +208,6 @@ pub proof fn opposing_income_is_never_shown(
   claim if Screened(a, old_a, policy) returns from_a and Screened(b, old_b, policy) returns from_b {
     from_a == from_b
       and working(from_a) == working(from_b)
-      and summary([from_a]) == summary([from_b])
+      and summary([from_a], policy) == summary([from_b], policy)
   }
 }

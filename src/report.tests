@@ -1,8 +1,10 @@
 import ./builders { applicant, between, monthly, partner }
 
+const office = Policy([1000, 1500])
+
 fn screened(take case: Case) -> Screened {
   before = OldResult { is_eligible: true, household_size: 1, income: 0, limit: 1000 }
-  Screened(case, before, Policy([1000, 1500]))
+  Screened(case, before, office)
 }
 
 test "dollars have commas and two places" {
@@ -31,6 +33,6 @@ test "when no one answer is enough, the open facts are still listed" {
 
 test "a name can't add lines or escapes to the report" {
   case = Case { ..applicant([monthly(between(0, 2000))]), name: "Ann\n\u{1b}[2J" }
-  text = summary([screened(case)])
+  text = summary([screened(case)], office)
   expect not text.contains("\u{1b}") and not text.contains("Ann\n")
 }

@@ -14,8 +14,14 @@ import ./truth {
 
 pub type Verdict = eligible | ineligible | undecided
 
-// One size that the household could be, with its yearly countable income and its monthly limit.
-pub data Comparison { size: Size, countable: Range, monthly_limit: Natural }
+// One size that the household could be, with its yearly income and what that's held to.
+pub data Comparison {
+  size: Size,
+  gross: Range,
+  countable: Range,
+  monthly_limit: Natural,
+  monthly_ceiling: Natural?,
+}
 
 pub fn compare(case: Case, policy: Policy) -> List<Comparison> {
   require policy.limits.size > case.people.size
@@ -26,7 +32,7 @@ pub fn compare(case: Case, policy: Policy) -> List<Comparison> {
       any row in result {
         row.size == 1 + member_count(real.people)
           and row.monthly_limit == policy.limits[member_count(real.people)]
-          and row.countable.covers(countable_income(real))
+          and row.countable.covers(countable_income(real, policy))
       }
     }
   }
@@ -37,7 +43,7 @@ pub fn compare(case: Case, policy: Policy) -> List<Comparison> {
   }
 
   claim every aim: Aim {
-    every row in result { can_happen(case, row.size - 1, row.countable, aim) }
+    every row in result { can_happen(case, policy, row.size - 1, row.countable, aim) }
   }
 
   own = income.total(case.income)
@@ -46,18 +52,22 @@ pub fn compare(case: Case, policy: Policy) -> List<Comparison> {
   deductions = income.total(case.deductions)
   rows = List.filled_by(possible.incomes.size, k => {
     size = possible.smallest + k
+    gross = possible.incomes[k]
+    monthly_ceiling = policy.ceiling(size - 1)
     Comparison {
       size,
-      countable: possible.incomes[k].less(deductions),
+      gross,
+      countable: gross.countable(deductions, monthly_ceiling),
       monthly_limit: policy.limits[size - 1],
+      monthly_ceiling,
     }
   })
 
   prove every i in 0..shares.size { is_share_of(shares[i], case.people[i]) }
   prove every aim: Aim {
-    every k, row in rows { can_happen(case, row.size - 1, row.countable, aim) }
+    every k, row in rows { can_happen(case, policy, row.size - 1, row.countable, aim) }
   } by {
-    case_reaches_its_end(case, own, shares, possible.incomes[k], deductions, row, aim)
+    case_reaches_its_end(case, policy, own, shares, possible.incomes[k], deductions, row, aim)
   }
 
   rows
@@ -95,13 +105,13 @@ pub fn verdict(case: Case, policy: Policy) -> Verdict {
   prove every row in comparisons {
     if not row.is_over() { could_qualify(case, policy) }
   } by {
-    prove can_happen(case, row.size - 1, row.countable, Aim { is_up: false, plenty: 0 })
+    prove can_happen(case, policy, row.size - 1, row.countable, Aim { is_up: false, plenty: 0 })
   }
 
   prove every row in comparisons {
     if not row.is_within() { could_be_over(case, policy) }
   } by {
-    prove can_happen(case, row.size - 1, row.countable, Aim {
+    prove can_happen(case, policy, row.size - 1, row.countable, Aim {
       is_up: true,
       plenty: row.monthly_limit * 12 + 1,
     })

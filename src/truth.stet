@@ -72,13 +72,27 @@ pub spec fn members_income(truth: [TruePerson]) -> Int {
   truth.sum(person => if is_member(person) { true_total(person.income) } else { 0 })
 }
 
-pub spec fn countable_income(truth: Truth) -> Int {
-  max(true_total(truth.income) + members_income(truth.people) - true_total(truth.deductions), 0)
+pub spec fn gross_income(truth: Truth) -> Int {
+  true_total(truth.income) + members_income(truth.people)
+}
+
+pub spec fn ceiling_for(policy: Policy, others: Int) -> Natural? {
+  if policy.ceilings is some(ceilings) { ceilings.get(others) } else { none }
+}
+
+pub spec fn is_over_ceiling(truth: Truth, policy: Policy) -> Bool {
+  ceiling_for(policy, member_count(truth.people)) is some(ceiling)
+    and gross_income(truth) > ceiling * 12
+}
+
+pub spec fn countable_income(truth: Truth, policy: Policy) -> Int {
+  if is_over_ceiling(truth, policy) { return gross_income(truth) }
+  max(gross_income(truth) - true_total(truth.deductions), 0)
 }
 
 pub spec fn qualifies(truth: Truth, policy: Policy) -> Bool {
   policy.limits.get(member_count(truth.people)) is some(limit)
-    and countable_income(truth) <= limit * 12
+    and countable_income(truth, policy) <= limit * 12
 }
 
 pub spec fn has_missing(known: [Entry]) -> Bool {
