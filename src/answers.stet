@@ -13,7 +13,7 @@ import ./truth {
 
 spec fn with_cents(entries: [TrueEntry], at: Int, cents: Int) -> List<TrueEntry> {
   entry = entries.get(at) else return entries
-  entries.with_item_at(at, TrueEntry { cents, period: entry.period })
+  entries.with_item_at(at, TrueEntry { ..entry, cents })
 }
 
 // The same truth, but for one fact.

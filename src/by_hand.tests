@@ -98,7 +98,7 @@ fn standing(person: Other) -> Str {
 }
 
 // All the numbers that could count, in the form's order.
-fn blanks_of(applicant: Applicant) -> List<Blank> {
+fn blanks_of(office: Office, applicant: Applicant) -> List<Blank> {
   var blanks = blanks_in(applicant.income, :income, none)
   for at, person in applicant.people {
     if standing(person).starts_with("not counted") { continue }
@@ -117,7 +117,12 @@ fn blanks_of(applicant: Applicant) -> List<Blank> {
     blanks.append(blanks_in(person.income, :income, at))
   }
 
-  blanks + blanks_in(applicant.deductions, :deduction, none)
+  var costs = copy applicant.deductions
+  if costs is none and office.caps is not none {
+    costs = invented.kinds.map(kind => Line.regular(kind, :null, "month"))
+  }
+
+  blanks + blanks_in(costs, :deduction, none)
 }
 
 fn Blank.yearly(self) -> (Int, Int) {
@@ -143,6 +148,23 @@ fn added_up(blanks: [Blank]) -> (Int, Int) {
   (blanks.sum(blank => blank.yearly().0), blanks.sum(blank => blank.yearly().1))
 }
 
+fn costs_of(blanks: [Blank], kind: Str) -> List<Blank> {
+  blanks.filter(
+    blank => blank.kind == :deduction and blank.label.starts_with(deduction_label(kind))
+  )
+}
+
+// The least and most that may be deducted in a year. What a kind pays past its cap is taken back.
+fn Office.deductible(self, blanks: [Blank]) -> (Int, Int) {
+  var total = added_up(blanks.filter(blank => blank.kind == :deduction))
+  for kind, cap in @caps else Map() {
+    (least, most) = added_up(costs_of(blanks, kind))
+    total = (total.0 - max(least - cap * 12, 0), total.1 - max(most - cap * 12, 0))
+  }
+
+  total
+}
+
 // The least and most countable yearly income of one household, and the same of its gross income.
 data Row { size: Int, least: Int, most: Int, gross: (Int, Int) }
 
@@ -157,7 +179,7 @@ fn rows_of(office: Office, blanks: [Blank]) -> List<Row> {
     if (blank.high else 366) >= 182 { households.append(joined) }
   }
 
-  deductions = added_up(blanks.filter(blank => blank.kind == :deduction))
+  deductions = office.deductible(blanks)
   var rows = List<Row>()
   for members in households {
     size = 1 + members.size
@@ -260,7 +282,7 @@ fn Blank.answer(self, number: Int) -> Text {
 }
 
 fn questions(office: Office, applicant: Applicant) -> Text {
-  blanks = blanks_of(applicant)
+  blanks = blanks_of(office, applicant)
   if verdict(office, blanks) != "undecided" { return "" }
 
   var settling = "", helping = "", others = ""
@@ -300,14 +322,14 @@ pub fn summary(office: Office) -> Text {
   var changes = List<Text>(), to_ask = ""
   for applicant in office.applicants {
     before = old_verdict(office, applicant)
-    now = verdict(office, blanks_of(applicant))
+    now = verdict(office, blanks_of(office, applicant))
     var who: List<Text> = [
       applicant.id,
       applicant.name,
       before,
       if now == before { now } else { "{now} *" },
     ]
-    for row in printed_rows(office, blanks_of(applicant)) {
+    for row in printed_rows(office, blanks_of(office, applicant)) {
       cells.push(who + row)
       who = ["", "", "", ""]
     }
@@ -332,7 +354,7 @@ fn amount_lines(blanks: [Blank], kind: Kind, person: Int?) -> Text {
 }
 
 pub fn working(office: Office, applicant: Applicant) -> Text {
-  blanks = blanks_of(applicant)
+  blanks = blanks_of(office, applicant)
   var text = "{applicant.id} {applicant.name}, in dollars a month\n"
   text.add("  {applicant.name}: the applicant\n{amount_lines(blanks, :income, none)}")
   for at, person in applicant.people {

@@ -24,8 +24,20 @@ pub type Weeks = Int where it >= 1
 // at.
 pub type Period = regular(Frequency) | once_in(Weeks)
 
-// An income or a deduction, in cents.
-pub data Entry { label: Text, amount: Estimate, period: Period }
+pub table DeductionKind | label: Str {
+  child_support         | "child support paid"
+  dependent_care        | "dependent care"
+  medical               | "medical costs"
+  work_expenses         | "work expenses"
+}
+
+// An income or a deduction, in cents. Each deduction has a kind, unless it stands for them all.
+pub data Entry { label: Text, amount: Estimate, period: Period, kind: DeductionKind? = none }
+
+// Stands for amounts that nobody has asked about.
+pub fn Entry.unasked(label: Str, kind: DeductionKind? = none) -> Entry {
+  Entry { label, amount: Estimate.unknown(), period: :regular(:month), kind }
+}
 
 pub type Relationship = partner | child | dependent | other
 

@@ -76,7 +76,11 @@ pub spec fn can_reach(range: Range, own: Range, shares: [Share], members: Int, a
 spec fn entry_at_end(entry: Entry, aim: Aim) -> TrueEntry {
   weeks = if entry.period is :once_in(count) { count } else { 1 }
   top = if entry.amount.high is some(high) { high } else { entry.amount.low + aim.plenty * weeks }
-  TrueEntry { cents: if aim.is_up { top } else { entry.amount.low }, period: entry.period }
+  TrueEntry {
+    cents: if aim.is_up { top } else { entry.amount.low },
+    period: entry.period,
+    kind: entry.kind,
+  }
 }
 
 spec fn entries_at_end(entries: [Entry], aim: Aim) -> List<TrueEntry> {

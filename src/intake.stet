@@ -4,7 +4,9 @@
 // a misspelled `opposing_party` can't put that person's income in.
 import json { Node }
 import unicode
-import ./case { Case, Entry, Estimate, Frequency, Natural, Person, Relationship, Weeks }
+import ./case {
+  Case, DeductionKind, Entry, Estimate, Frequency, Natural, Person, Relationship, Weeks,
+}
 import ./form {
   has_no_top, is_case_in, is_person_in, item_count, leaves_out_a_payment, leaves_out_an_amount,
   leaves_out_a_deduction, leaves_out_income,
@@ -15,13 +17,6 @@ const most_nights = 366
 
 // The largest amount needs 20 characters. The rest is room for the zeros that an export may add.
 const longest_number = 100
-
-table Deduction  | label: Str {
-  child_support  | "child support paid"
-  dependent_care | "dependent care"
-  medical        | "medical costs"
-  work_expenses  | "work expenses"
-}
 
 pub fn read_cases(source: [u8]) -> List<Case> {
   // Just what the file leaves out is missing, and just those whom it marks are opposing parties.
@@ -142,11 +137,6 @@ fn read_person(node: Node) -> Person {
   }
 }
 
-// Stands for a whole list that nobody has asked about.
-fn unasked(label: Str) -> List<Entry> {
-  [Entry { label, amount: Estimate.unknown(), period: :regular(:month) }]
-}
-
 // Numbers the labels that read alike, so that a question about one entry can't be taken for
 // another, or for their total.
 fn told_apart(take labels: List<Text>) -> List<Text> {
@@ -167,7 +157,7 @@ fn read_income(node: Node) -> List<Entry> {
     has_missing(result) == leaves_out_income(node)
   }
 
-  if not node.has_value() { return unasked("total income") }
+  if not node.has_value() { return [Entry.unasked("total income")] }
 
   sources = items_of(node)
   labels = told_apart(sources.map(source => read_source(source)))
@@ -207,19 +197,19 @@ fn read_deductions(node: Node) -> List<Entry> {
     has_missing(result) == leaves_out_a_deduction(node)
   }
 
-  if not node.has_value() { return unasked("total deductions") }
+  if not node.has_value() { return [Entry.unasked("total deductions")] }
 
   costs = items_of(node)
-  labels = told_apart(costs.map(cost => read_kind(cost)))
-  List.filled_by(costs.size, at => read_regular(costs[at], labels[at]))
+  kinds = costs.map(cost => read_kind(cost))
+  labels = told_apart(kinds.map(kind => "{kind.label}"))
+  List.filled_by(costs.size, at => Entry { ..read_regular(costs[at], labels[at]), kind: kinds[at] })
 }
 
-// Checks the names of a deduction's fields, and returns its label.
-fn read_kind(node: Node) -> Text {
+// Checks the names of a deduction's fields, and returns its kind.
+fn read_kind(node: Node) -> DeductionKind {
   node.deny_unknown_names(["kind", "amount", "per"])
-  kind = Deduction.from_name(node.at("kind").text()) else fail node.at("kind")
+  DeductionKind.from_name(node.at("kind").text()) else fail node.at("kind")
     .error("must be child_support, dependent_care, medical or work_expenses")
-  kind.label
 }
 
 fn read_regular(node: Node, label: Str) -> Entry {

@@ -55,8 +55,14 @@ test "irregular pay is an entry for each payment" {
 test "a deduction has a kind" {
   source =
     file_with(`"people": [], "deductions": [{"kind": "medical", "amount": 5, "per": "year"}]`)
-  expect read_cases(source)[0].deductions
-    == [Entry { label: "medical costs", amount: Estimate.exactly(500), period: :regular(:year) }]
+  expect read_cases(source)[0].deductions == [
+    Entry {
+      label: "medical costs",
+      amount: Estimate.exactly(500),
+      period: :regular(:year),
+      kind: :medical,
+    },
+  ]
   expect refusal(source.replace("medical", "rent"))
     == "[0].deductions[0].kind: must be child_support, dependent_care, medical or work_expenses"
 }

@@ -28,10 +28,18 @@ pub data Applicant {
 }
 
 pub data BySize { rows: List<Int>, additional: Int }
-pub data Office { limits: BySize, applicants: List<Applicant>, ceiling: BySize? = none }
+
+pub data Office {
+  limits: BySize,
+  applicants: List<Applicant>,
+  ceiling: BySize? = none,
+  caps: Map<Text, Int>? = none,
+}
 
 // Which of the options that limit deductions an office uses.
-pub type Uses = neither | ceiling
+pub type Uses = neither | ceiling | caps | both
+
+pub const kinds: List<Text> = ["child_support", "dependent_care", "medical", "work_expenses"]
 
 fn pick<T: Copy>(edit rng: Rng, choices: [T]) -> T { choices[rng.below(choices.size)] }
 
@@ -89,7 +97,6 @@ fn income(edit rng: Rng) -> List<Line>? {
 fn deductions(edit rng: Rng) -> List<Line>? {
   if rng.chance(0.08) { return none }
 
-  kinds = ["child_support", "dependent_care", "medical", "work_expenses"]
   List.filled_by(rng.below(4), _ => {
     kind = pick(edit rng, kinds)
     regular(edit rng, kind, 50_000)
@@ -119,6 +126,14 @@ fn ceiling_above(edit rng: Rng, limits: BySize) -> BySize {
   BySize { rows, additional: limits.additional + cents(edit rng, 20_000) }
 }
 
+// From none of the kinds to all of them, in any order.
+fn caps(edit rng: Rng) -> Map<Text, Int> {
+  var shuffled = copy kinds
+  rng.shuffle(edit shuffled)
+  capped = shuffled[..pick(edit rng, [0, 1, 2, 3, 4, 4])]
+  Map.of(capped, kind => (kind, cents(edit rng, 50_000)))
+}
+
 // The limits needn't rise, and the table may be shorter than a household. A seed gives the same
 // limits and applicants whatever the office uses.
 pub fn office(seed: Int, applicants: Size, options: Uses = :neither) -> Office {
@@ -138,7 +153,8 @@ pub fn office(seed: Int, applicants: Size, options: Uses = :neither) -> Office {
   }
 
   ceiling = ceiling_above(edit rng, made.limits)
-  if options == :ceiling { made.ceiling = ceiling }
+  if options is :ceiling | :both { made.ceiling = ceiling }
+  if options is :caps | :both { made.caps = caps(edit rng) }
   made
 }
 
@@ -154,6 +170,10 @@ pub fn BySize.csv(self) -> Text {
   var csv = "household_size,monthly_limit\n"
   for at, limit in @rows { csv.add("{at + 1},{plain_dollars(limit)}\n") }
   "{csv}additional,{plain_dollars(@additional)}\n"
+}
+
+pub fn caps_csv(by_kind: Map<Text, Int>) -> Text {
+  "kind,monthly_cap\n" + by_kind.map((kind, cap) => "{kind},{plain_dollars(cap)}\n").join("")
 }
 
 // A field with no value is left out.

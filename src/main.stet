@@ -1,13 +1,13 @@
-// screen LIMITS APPLICANTS [--ceiling FILE] [--explain ID]
+// screen LIMITS APPLICANTS [--ceiling FILE] [--caps FILE] [--explain ID]
 //
 // Screens each applicant with the old Python module and with the new rules, and prints both.
 import cli
 import io
 import system
-import ./case { Case, Natural }
+import ./case { Case, DeductionKind, Natural }
 import ./intake
 import ./old_screener { OldScreener }
-import ./policy { CeilingBelowLimit, Policy }
+import ./policy { Caps, CeilingBelowLimit, Policy }
 import ./report
 import ./results { Screened }
 
@@ -16,6 +16,7 @@ data Options {
   limits: cli.File,      // the office's monthly limits, as CSV
   applicants: cli.File,  // the applicants, as JSON
   ceiling: cli.File?,    // monthly gross incomes above which nothing is deducted, as CSV
+  caps: cli.File?,       // the most that's deducted a month for each kind of cost, as CSV
   explain: Text?,        // show the working for one applicant
 }
 
@@ -23,6 +24,7 @@ Options is cli.Cli {
   limits as "LIMITS",
   applicants as "APPLICANTS",
   ceiling as "--ceiling FILE",
+  caps as "--caps FILE",
   explain as "--explain ID"
 }
 
@@ -34,13 +36,14 @@ fn read(file: cli.File) -> Text {
 }
 
 // What's in the files that the options name.
-data Files { limits: Text, applicants: Text, ceiling: Text? }
+data Files { limits: Text, applicants: Text, ceiling: Text?, caps: Text? }
 
 fn read_files(options: Options) -> Files {
   Files {
     limits: read(options.limits),
     applicants: read(options.applicants),
     ceiling: options.ceiling.map(file => read(file)),
+    caps: options.caps.map(file => read(file)),
   }
 }
 
@@ -54,6 +57,22 @@ fn look_up(name: Str, csv: Str, largest: Size) -> List<Natural> {
   amounts
 }
 
+fn read_caps(csv: Str) -> Caps {
+  kinds = DeductionKind.all
+  amounts = OldScreener.monthly_caps(csv, kinds.map(kind => "{kind.name}")) catch e {
+    fail Failure.bad_input("caps: {e.message}")
+  }
+
+  if amounts.size != kinds.size { panic("the caps' reader answers for each kind") }
+
+  var caps: Caps = Map()
+  for at, kind in kinds {
+    if amounts[at] is some(cap) { caps[kind] = cap }
+  }
+
+  caps
+}
+
 fn policy_for(cases: [Case], files: Files) -> Policy {
   largest = 1 + (cases.map(case => case.people.size).max() else 0)
   var policy = Policy(look_up("limits", files.limits, largest))
@@ -65,6 +84,7 @@ fn policy_for(cases: [Case], files: Files) -> Policy {
     }
   }
 
+  if files.caps is some(csv) { policy = policy.with_caps(read_caps(csv)) }
   policy
 }
 

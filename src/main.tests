@@ -112,13 +112,15 @@ test "no figure that's printed depends on the opposing party's income" with scen
 
 // The office's options, for the files that `with_office` writes.
 fn Office.flags(self) -> Text {
-  if @ceiling is none { "" } else { " --ceiling ceiling" }
+  ceiling = if @ceiling is none { "" } else { " --ceiling ceiling" }
+  if @caps is none { ceiling } else { "{ceiling} --caps caps" }
 }
 
 fn with_office(office: Office, scene: fn()) {
   with_samples(() => {
     write_file("limits", office.limits.csv())
     if office.ceiling is some(ceiling) { write_file("ceiling", ceiling.csv()) }
+    if office.caps is some(caps) { write_file("caps", invented.caps_csv(caps)) }
     write_file("applicants", office.applicants_json())
     scene()
   })
@@ -360,4 +362,20 @@ test "the ceiling's columns are there with no applicants too" with scenarios {
     * Changed for 0 of 0: 0 to eligible, 0 to ineligible, 0 to undecided.
     """
   expect_report("[]", "--ceiling ceiling", printed)
+}
+
+test "a mistake in the caps is named, and nobody is screened" with scenarios {
+  with_samples(() => {
+    write_file("bad", "kind,monthly_cap\nmedical,200.00\nmedical,300.00\n")
+    expect run_command("limits applicants --caps bad")
+      == refused("caps: line 3: medical already has a cap")
+
+    write_file("bad", "kind,monthly_cap\nrent,200.00\n")
+    expect run_command("limits applicants --caps bad") == refused(
+      "caps: line 2: the kind must be child_support, dependent_care, medical or work_expenses"
+    )
+
+    expect run_command("limits applicants --caps x")
+      == CommandResult { exit_code: 2, stderr: "screen: \"x\": no such file or folder\n" }
+  })
 }

@@ -1,7 +1,7 @@
 // Small generated cases, and a slow model that tries every way that their facts could turn out.
 import ./builders { applicant, between }
-import ./case { Case, Entry, Estimate, Natural, Period, Person, Relationship }
-import ./policy { Policy }
+import ./case { Case, DeductionKind, Entry, Estimate, Natural, Period, Person, Relationship }
+import ./policy { Caps, Policy }
 import ./screening { Verdict }
 
 type Small = Int where 0 <= it <= 6
@@ -11,15 +11,18 @@ type Pay = weekly | monthly | irregular
 type Stay = away | half | near_half | unasked
 data DrawnEntry { amount: Amount, pay: Pay }
 data DrawnPerson { relationship: Relationship, is_opposing: Bool, stay: Stay, entry: DrawnEntry? }
+data DrawnCost { kind: DeductionKind, entry: DrawnEntry }
+type FewCosts = List<DrawnCost> where it.size <= 3
 type FewPeople = List<DrawnPerson> where it.size <= 3
 
 // The limits are in no order, since nothing says that an office's have to rise.
 pub data Drawn {
   own: DrawnEntry,
   people: FewPeople,
-  deduction: DrawnEntry?,
+  costs: FewCosts,
   limits: [Small; 4],
   headroom: [Small; 4]?,  // How far each ceiling is above its limit.
+  caps: [Small?; 4]?,
 }
 
 // More cents than all the other amounts and a limit put together, however they're paid.
@@ -59,10 +62,11 @@ fn person(drawn: DrawnPerson) -> Person {
 }
 
 pub fn Drawn.case(self) -> Case {
-  applicant(entries(@own), @people.map(drawn => person(drawn)), entries(@deduction))
+  costs = @costs.map(cost => Entry { ..entries(cost.entry)[0], kind: cost.kind })
+  applicant(entries(@own), @people.map(drawn => person(drawn)), costs)
 }
 
-pub fn Drawn.policy(self) -> Policy {
+fn Drawn.uncapped_policy(self) -> Policy {
   var limits = List<Natural>()
   for limit in @limits { limits.push(limit * 3) }
   headroom = @headroom else return Policy(limits)
@@ -70,6 +74,17 @@ pub fn Drawn.policy(self) -> Policy {
   var ceilings = List<Natural>()
   for at, limit in limits { ceilings.push(limit + headroom[at] * 2) }
   Policy(limits).with_ceilings(ceilings) catch _ { panic("no ceiling is below its limit") }
+}
+
+pub fn Drawn.policy(self) -> Policy {
+  amounts = @caps else return @uncapped_policy()
+
+  var caps: Caps = Map()
+  for at, kind in DeductionKind.all {
+    if amounts[at] is some(cap) { caps[kind] = cap * 2 }
+  }
+
+  @uncapped_policy().with_caps(caps)
 }
 
 // A verdict only moves one way as an amount grows, so its ends stand for all that's between them.
@@ -115,12 +130,24 @@ fn outcomes(case: Case) -> List<(Int, Int)> {
 }
 
 // An open deduction is tried at its low end, and at more than any income that is tried.
+fn deductible_totals(costs: [Entry], caps: Caps?) -> List<Int> {
+  var totals: List<Int> = [0]
+  for kind in DeductionKind.all {
+    var of_kind = yearly_totals(costs.filter(cost => cost.kind == kind), plenty * plenty * plenty)
+    if caps?.get(kind) is some(cap) { of_kind = of_kind.map(paid => min(paid, cap * 12)) }
+    totals = totals.flat_map(total => of_kind.map(cents => total + cents))
+  }
+
+  totals
+}
+
 pub fn verdict(case: Case, policy: Policy) -> Verdict {
   var can_pass = false, can_fail = false
+  deductible = deductible_totals(case.deductions, policy.caps)
   for (size, gross) in outcomes(case) {
     is_over_ceiling = policy.ceilings is some(ceilings) and gross > ceilings[size - 1] * 12
-    for paid in yearly_totals(case.deductions, plenty * plenty * plenty) {
-      deducted = if is_over_ceiling { 0 } else { paid }
+    for allowed in deductible {
+      deducted = if is_over_ceiling { 0 } else { allowed }
       if gross - deducted <= policy.limits[size - 1] * 12 {
         can_pass = true
       } else {

@@ -1,10 +1,14 @@
 // What an office holds its applicants to. Amounts are in cents a month.
-import ./case { Natural }
+import ./case { DeductionKind, Natural }
+
+// The most that's deducted for each kind. A kind that isn't here has no cap.
+pub type Caps = Map<DeductionKind, Natural>
 
 // In each list, item n is for the applicant and n other people.
 pub type Policy {
   pub readonly limits: List<Natural>,
   pub readonly ceilings: List<Natural>?,  // Nothing is deducted from a gross income over these.
+  pub readonly caps: Caps?,
 }
   // So whoever is over a ceiling is over the limit too.
   claim if @ceilings is some(ceilings) { are_at_least(ceilings, @limits) }
@@ -13,7 +17,9 @@ spec fn are_at_least(ceilings: [Natural], limits: [Natural]) -> Bool {
   ceilings.size == limits.size and every n in 0..limits.size { ceilings[n] >= limits[n] }
 }
 
-pub fn Policy.new(take limits: List<Natural>) -> Policy { Policy { limits, ceilings: none } }
+pub fn Policy.new(take limits: List<Natural>) -> Policy {
+  Policy { limits, ceilings: none, caps: none }
+}
 
 pub data CeilingBelowLimit { household_size: Int }
 
@@ -22,7 +28,9 @@ pub fn Policy.with_ceilings(take self, take ceilings: List<Natural>) -> Policy {
 
   claim succeeds == are_at_least(old ceilings, old @limits)
   claim if succeeds {
-    result.limits == old @limits and result.ceilings == old ceilings
+    result.limits == old @limits
+      and result.ceilings == old ceilings
+      and identical(result.caps, old @caps)
   }
 
   for others, limit in @limits {
@@ -31,5 +39,7 @@ pub fn Policy.with_ceilings(take self, take ceilings: List<Natural>) -> Policy {
 
   Policy { ..self, ceilings }
 }
+
+pub fn Policy.with_caps(take self, take caps: Caps) -> Policy { Policy { ..self, caps } }
 
 pub fn Policy.ceiling(self, others: Size) -> Natural? { (try @ceilings)[others] }

@@ -2,7 +2,7 @@
 //
 // The opposing party's income is dropped here, before anything is worked out, so no figure,
 // question or line of the report can depend on it.
-import ./case { Case, Natural, Person }
+import ./case { Case, DeductionKind, Entry, Estimate, Person }
 import ./old_screener { OldResult }
 import ./policy { Policy }
 import ./questions { Question }
@@ -39,27 +39,39 @@ fn without_opposing_income(take case: Case) -> Case {
   case
 }
 
+// Caps go by kind, so under them an unknown total of deductions becomes an unknown amount of each.
+fn itemized(take case: Case, policy: Policy) -> Case {
+  if policy.caps is none { return case }
+
+  if case.deductions is [total] and total.kind is none and total.amount == Estimate.unknown() {
+    case.deductions = DeductionKind.all.map(kind => Entry.unasked(kind.label, kind))
+  }
+
+  case
+}
+
 pub fn Screened.new(take known: Case, before: OldResult, policy: Policy) -> Screened {
   require policy.limits.size > known.people.size
 
-  // What's kept for the report is true of the case as it was read.
-  claim (result.verdict == :eligible) == not could_be_over(old known, policy)
-  claim (result.verdict == :ineligible) == not could_qualify(old known, policy)
+  // What's kept for the report is true of the case as it was read, and itemized.
+  spec whole = itemized(old known, policy)
+  claim (result.verdict == :eligible) == not could_be_over(whole, policy)
+  claim (result.verdict == :ineligible) == not could_qualify(whole, policy)
   claim if lacks_income((old known).income, (old known).people) { result.verdict != :eligible }
   claim result.to_ask.is_empty() == (result.verdict != :undecided)
   claim every question in result.to_ask {
     every real: Truth {
-      if could_be(old known, real) { question.is_right_for(real, policy) }
+      if could_be(whole, real) { question.is_right_for(real, policy) }
     }
   }
 
-  claim result.case == without_opposing_income(old known)
+  claim result.case == without_opposing_income(whole)
   claim result.verdict == screening.verdict(result.case, policy)
   claim result.comparisons == screening.compare(result.case, policy)
   claim result.to_ask == questions.to_settle(result.case, policy)
   claim result.old_verdict == if before.is_eligible { :eligible } else { :ineligible }
 
-  case = without_opposing_income(known)
+  case = without_opposing_income(itemized(known, policy))
   has_opponent = case.people.any(person => person.is_opposing_party)
   verdict = screening.verdict(case, policy)
   comparisons = screening.compare(case, policy)

@@ -3,6 +3,7 @@
 // An uncertain member raises the limit and the income together, so each size that the household
 // could be is compared with its own limit.
 import ./case { Case, Natural }
+import ./deductions
 import ./extremes { Aim, can_happen, case_reaches_its_end, is_share_of }
 import ./household
 import ./income { Range }
@@ -49,7 +50,7 @@ pub fn compare(case: Case, policy: Policy) -> List<Comparison> {
   own = income.total(case.income)
   shares = case.people.map(person => household.share_of(person))
   possible = household.possibilities(own, shares)
-  deductions = income.total(case.deductions)
+  allowed = deductions.allowed(case.deductions, policy.caps)
   rows = List.filled_by(possible.incomes.size, k => {
     size = possible.smallest + k
     gross = possible.incomes[k]
@@ -57,7 +58,7 @@ pub fn compare(case: Case, policy: Policy) -> List<Comparison> {
     Comparison {
       size,
       gross,
-      countable: gross.countable(deductions, monthly_ceiling),
+      countable: gross.countable(allowed, monthly_ceiling),
       monthly_limit: policy.limits[size - 1],
       monthly_ceiling,
     }
@@ -67,7 +68,7 @@ pub fn compare(case: Case, policy: Policy) -> List<Comparison> {
   prove every aim: Aim {
     every k, row in rows { can_happen(case, policy, row.size - 1, row.countable, aim) }
   } by {
-    case_reaches_its_end(case, policy, own, shares, possible.incomes[k], deductions, row, aim)
+    case_reaches_its_end(case, policy, own, shares, possible.incomes[k], allowed, row, aim)
   }
 
   rows

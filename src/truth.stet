@@ -1,7 +1,7 @@
 // The terms that the claims use. They restate the rules for a case in which everything is known,
 // and call none of the code that they judge.
-import ./case { Case, Entry, Estimate, Natural, Period, Person, Relationship }
-import ./policy { Policy }
+import ./case { Case, DeductionKind, Entry, Estimate, Natural, Period, Person, Relationship }
+import ./policy { Caps, Policy }
 
 // One way that a case could turn out. Its numbers have no limit, since a missing amount has none.
 pub spec data Truth {
@@ -10,7 +10,7 @@ pub spec data Truth {
   deductions: List<TrueEntry>,
 }
 
-pub spec data TrueEntry { cents: Int, period: Period }
+pub spec data TrueEntry { cents: Int, period: Period, kind: DeductionKind? }
 
 pub spec data TruePerson {
   relationship: Relationship,
@@ -25,7 +25,9 @@ pub spec fn allows(known: Estimate, value: Int) -> Bool {
 
 pub spec fn entries_allow(known: [Entry], truth: [TrueEntry]) -> Bool {
   known.size == truth.size and every i in 0..known.size {
-    known[i].period == truth[i].period and allows(known[i].amount, truth[i].cents)
+    known[i].period == truth[i].period
+      and known[i].kind == truth[i].kind
+      and allows(known[i].amount, truth[i].cents)
   }
 }
 
@@ -72,6 +74,23 @@ pub spec fn members_income(truth: [TruePerson]) -> Int {
   truth.sum(person => if is_member(person) { true_total(person.income) } else { 0 })
 }
 
+pub spec fn true_paid(truth: [TrueEntry], kind: DeductionKind) -> Int {
+  truth.sum(entry => if entry.kind == kind { in_a_year(entry.cents, entry.period) } else { 0 })
+}
+
+pub spec fn up_to_cap(truth: [TrueEntry], kind: DeductionKind, caps: Caps) -> Int {
+  paid = true_paid(truth, kind)
+  if caps.get(kind) is some(cap) { min(paid, cap * 12) } else { paid }
+}
+
+pub spec fn deductible(truth: [TrueEntry], caps: Caps?) -> Int {
+  by_kind = caps else return true_total(truth)
+  up_to_cap(truth, :child_support, by_kind)
+    + up_to_cap(truth, :dependent_care, by_kind)
+    + up_to_cap(truth, :medical, by_kind)
+    + up_to_cap(truth, :work_expenses, by_kind)
+}
+
 pub spec fn gross_income(truth: Truth) -> Int {
   true_total(truth.income) + members_income(truth.people)
 }
@@ -87,7 +106,7 @@ pub spec fn is_over_ceiling(truth: Truth, policy: Policy) -> Bool {
 
 pub spec fn countable_income(truth: Truth, policy: Policy) -> Int {
   if is_over_ceiling(truth, policy) { return gross_income(truth) }
-  max(gross_income(truth) - true_total(truth.deductions), 0)
+  max(gross_income(truth) - deductible(truth.deductions, policy.caps), 0)
 }
 
 pub spec fn qualifies(truth: Truth, policy: Policy) -> Bool {
