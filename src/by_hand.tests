@@ -363,6 +363,14 @@ pub fn working(office: Office, applicant: Applicant) -> Text {
 
   deducted = amount_lines(blanks, :deduction, none)
   if deducted != "" { text.add("  Deductions\n{deducted}") }
+  for kind in invented.kinds {
+    cap = office.caps?.get(kind) else continue
+    if costs_of(blanks, kind).is_empty() { continue }
+
+    (least, most) = added_up(costs_of(blanks, kind))
+    allowed = monthly(min(least, cap * 12), min(most, cap * 12))
+    text.add("    {deduction_label(kind)} after its cap of {dollars(cap)}: {allowed}\n")
+  }
 
   text.add("  New: {verdict(office, blanks)}\n")
   for row in printed_rows(office, blanks) {

@@ -100,10 +100,10 @@ fn screen(take cases: List<Case>, policy: Policy, files: Files) -> List<Screened
   results
 }
 
-fn explain(results: [Screened], id: Str) -> Text {
+fn explain(results: [Screened], policy: Policy, id: Str) -> Text {
   screened = results.first_where(each => each.case.id == id)
     else fail Failure.bad_input("no applicant has the id {id}")
-  report.working(screened)
+  report.working(screened, policy)
 }
 
 fn run(options: Options) {
@@ -112,7 +112,7 @@ fn run(options: Options) {
   policy = policy_for(cases, files)
   results = screen(cases, policy, files)
   output = if options.explain is some(id) {
-    explain(results, id)
+    explain(results, policy, id)
   } else {
     report.summary(results, policy)
   }

@@ -233,11 +233,13 @@ test "whatever the case, nothing that's printed depends on the opposing party's 
 
 const by_size = "household_size,monthly_limit\n"
 const office_ceiling = by_size + "1,2640.00\n2,3568.00\n3,4496.00\n4,5424.00\nadditional,928.00\n"
+const office_caps = "kind,monthly_cap\ndependent_care,400.00\nwork_expenses,0.00\n"
 
-fn expect_report(applicants: Str, options: Str, printed: Str) {
+fn expect_report(applicants: Str, options: Str, printed: Str, caps: Str = office_caps) {
   with_samples(() => {
     write_file("applicants", applicants)
     write_file("ceiling", office_ceiling)
+    write_file("caps", caps)
     expect run_command("limits applicants {options}") == CommandResult { stdout: "{printed}\n" }
   })
 }
@@ -377,5 +379,58 @@ test "a mistake in the caps is named, and nobody is screened" with scenarios {
 
     expect run_command("limits applicants --caps x")
       == CommandResult { exit_code: 2, stderr: "screen: \"x\": no such file or folder\n" }
+  })
+}
+
+test "the working shows what's paid, what's left after a cap, and each ceiling" with scenarios {
+  applicants = `
+    [
+      {"id": "F1", "name": "Gus Pike",
+       "people": [
+         {"name": "Leo Pike", "relationship": "child", "nights": {"low": 150, "high": 200},
+          "income": []}],
+       "income": [{"source": "wages", "amount": 2500, "per": "month"}],
+       "deductions": [
+         {"kind": "medical", "amount": 50, "per": "month"},
+         {"kind": "dependent_care", "amount": {"low": 80, "high": 110}, "per": "week"}]}
+    ]
+    `
+  printed = """
+    F1 Gus Pike, in dollars a month
+      Gus Pike: the applicant
+        wages: $2,500.00
+      Leo Pike: may be in the household
+      Deductions
+        medical costs: $50.00
+        dependent care: $346.67 to $476.67
+        dependent care after its cap of $400.00: $346.67 to $400.00
+      New: undecided
+        household of 1, $2,050.00 to $2,103.34 against $1,650.00; gross $2,500.00 against a ceiling of $2,640.00
+        household of 2, $2,050.00 to $2,103.34 against $2,230.00; gross $2,500.00 against a ceiling of $3,568.00
+      Old: ineligible
+        household of 2, $2,500.00 against $2,230.00
+      Settles it: Leo Pike's nights in the home
+        ineligible if at most 181 a year
+        eligible if at least 182 a year
+      Not enough alone: dependent care
+    """
+  expect_report(applicants, "--ceiling ceiling --caps caps --explain F1", printed)
+}
+
+test "the working has a line for each capped kind of an unknown list, in order" with scenarios {
+  lines = """
+      Deductions
+        child support paid: unknown
+        dependent care: unknown
+        medical costs: unknown
+        work expenses: unknown
+        dependent care after its cap of $400.00: $0.00 to $400.00
+        work expenses after its cap of $0.00: $0.00
+      New: eligible
+    """
+  with_samples(() => {
+    write_file("unasked", sample_applicants.replace(`"deductions": []`, `"deductions": null`))
+    write_file("caps", "kind,monthly_cap\nwork_expenses,0\ndependent_care,400\n")
+    expect run_command("limits unasked --caps caps --explain A1").stdout.contains(lines)
   })
 }

@@ -1,10 +1,11 @@
 // Words the results for a caseworker.
 import printf
 import unicode
-import ./case { Case, Entry, Membership, Natural }
+import ./case { Case, DeductionKind, Entry, Membership, Natural }
+import ./deductions
 import ./income { Range }
 import ./old_screener { OldResult }
-import ./policy { Policy }
+import ./policy { Caps, Policy }
 import ./questions { Fact, Question }
 import ./results { Screened }
 import ./screening { Comparison, Verdict }
@@ -154,6 +155,18 @@ fn entry_lines(entries: [Entry]) -> List<Text> {
   entries.map(entry => "    {entry.label}: {monthly_range(income.yearly(entry))}")
 }
 
+fn cap_lines(costs: [Entry], caps: Caps) -> List<Text> {
+  var lines = List<Text>()
+  for kind in DeductionKind.all {
+    if caps.get(kind) is some(cap) and costs.any(cost => cost.kind == kind) {
+      allowed = monthly_range(deductions.after_cap(costs, kind, caps))
+      lines.push("    {kind.label} after its cap of {dollars(cap)}: {allowed}")
+    }
+  }
+
+  lines
+}
+
 fn new_working(comparison: Comparison) -> Text {
   against = "{monthly_range(comparison.countable)} against {dollars(comparison.monthly_limit)}"
   row = "household of {comparison.size}, {against}"
@@ -168,7 +181,7 @@ fn old_working(screened: Screened) -> Text {
 }
 
 // How one applicant's verdict was reached.
-pub fn working(screened: Screened) -> Text {
+pub fn working(screened: Screened, policy: Policy) -> Text {
   case = screened.case
   var lines: List<Text> = [
     "{case.id} {case.name}, in dollars a month",
@@ -182,6 +195,7 @@ pub fn working(screened: Screened) -> Text {
 
   if not case.deductions.is_empty() { lines.push("  Deductions") }
   lines.append(entry_lines(case.deductions))
+  if policy.caps is some(caps) { lines.append(cap_lines(case.deductions, caps)) }
 
   lines.push("  New: {screened.verdict.name}")
   for comparison in screened.comparisons { lines.push("    {new_working(comparison)}") }
@@ -207,7 +221,7 @@ pub proof fn opposing_income_is_never_shown(
 
   claim if Screened(a, old_a, policy) returns from_a and Screened(b, old_b, policy) returns from_b {
     from_a == from_b
-      and working(from_a) == working(from_b)
+      and working(from_a, policy) == working(from_b, policy)
       and summary([from_a], policy) == summary([from_b], policy)
   }
 }
