@@ -281,6 +281,12 @@ fn Blank.answer(self, number: Int) -> Text {
   if @kind == :nights { "{number} a year" } else { dollars(number) + frequency(@per).2 }
 }
 
+fn Office.is_used_up(self, blanks: [Blank], blank: Blank) -> Bool {
+  (@caps else Map()).any((kind, cap) => {
+    costs_of(blanks, kind).has(blank) and added_up(costs_of(blanks, kind)).0 >= cap * 12
+  })
+}
+
 fn questions(office: Office, applicant: Applicant) -> Text {
   blanks = blanks_of(office, applicant)
   if verdict(office, blanks) != "undecided" { return "" }
@@ -288,6 +294,7 @@ fn questions(office: Office, applicant: Applicant) -> Text {
   var settling = "", helping = "", others = ""
   for at, blank in blanks {
     if blank.high == blank.low or (blank.kind == :nights and blank.low >= 182) { continue }
+    if office.is_used_up(blanks, blank) { continue }
 
     owner = if blank.person is some(person) {
       applicant.people[person].name

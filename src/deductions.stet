@@ -26,3 +26,8 @@ pub fn allowed(entries: [Entry], caps: Caps?) -> Range {
   for kind in DeductionKind.all { sum = sum.plus(after_cap(entries, kind, by_kind)) }
   sum
 }
+
+// Whether the lowest amounts of this kind already reach its cap, so that more would change nothing.
+pub fn is_used_up(entries: [Entry], kind: DeductionKind, caps: Caps?) -> Bool {
+  caps?.get(kind) is some(cap) and paid(entries, kind).low >= i128(cap) * 12
+}

@@ -20,7 +20,7 @@ spec fn is_open_at(entries: [Entry], at: Int) -> Bool {
   entries.get(at) is some(entry) and entry.amount.high != entry.amount.low
 }
 
-// Whether a fact is worth asking about: it isn't known yet, and it could count.
+// Whether a fact isn't known yet, and isn't about someone who can't count.
 pub spec fn is_open(case: Case, fact: Fact) -> Bool {
   match fact {
     :own_income(at) => is_open_at(case.income, at)
@@ -31,6 +31,16 @@ pub spec fn is_open(case: Case, fact: Fact) -> Bool {
       and is_open_at(other.income, at)
     :deduction(at) => is_open_at(case.deductions, at)
   }
+}
+
+pub spec fn is_past_its_cap(case: Case, policy: Policy, fact: Fact) -> Bool {
+  fact is :deduction(at)
+    and case.deductions.get(at) is some(cost)
+    and reaches_cap(case.deductions, cost.kind, policy.caps)
+}
+
+pub spec fn is_worth_asking(case: Case, policy: Policy, fact: Fact) -> Bool {
+  is_open(case, fact) and not is_past_its_cap(case, policy, fact)
 }
 
 // If the true answer is one that's named, the verdict that's named is the true one.

@@ -5,12 +5,13 @@
 part promises
 
 import ./answers { deciding_answer_is_in_a_run, decisive_fact_settles }
-import ./case { Case, Entry, Estimate, Natural }
+import ./case { Case, DeductionKind, Entry, Estimate, Natural }
+import ./deductions
 import ./policy { Policy }
 import ./screening { Verdict }
 import ./truth {
-  TrueEntry, Truth, allows, are_exact, could_be, could_be_over, could_qualify, is_fully_known,
-  might_be_member, qualifies,
+  TrueEntry, Truth, allows, are_exact, are_exact_or_capped, could_be, could_be_over, could_qualify,
+  is_fully_known, might_be_member, qualifies, reaches_cap,
 }
 
 // Where an estimate is in a Case. `person` is a position in its people, and `at` in a list of
@@ -98,20 +99,21 @@ spec fn comes_before(fact: Fact, position: Int) -> Bool {
   }
 }
 
-// Nothing is asked about someone who can't be in the household, such as the opposing party.
-fn open_facts(case: Case) -> List<Fact> {
-  claim every fact in result { is_open(case, fact) }
+// Nothing is asked about someone who can't be in the household, such as the opposing party, or
+// about a cost whose cap is used up.
+fn open_facts(case: Case, policy: Policy) -> List<Fact> {
+  claim every fact in result { is_worth_asking(case, policy, fact) }
   claim every fact: Fact {
-    if is_open(case, fact) { result.has(fact) }
+    if is_worth_asking(case, policy, fact) { result.has(fact) }
   }
 
   claim if result.is_empty() {
-    is_fully_known(case.income, case.people) and are_exact(case.deductions)
+    is_fully_known(case.income, case.people) and are_exact_or_capped(case.deductions, policy.caps)
   }
 
   var facts = open_positions(case.income).map(at => Fact.own_income(at))
   for position, person in case.people {
-    invariant every fact in facts { is_open(case, fact) }
+    invariant every fact in facts { is_worth_asking(case, policy, fact) }
     invariant every fact: Fact {
       if is_open(case, fact) and comes_before(fact, position) { facts.has(fact) }
     }
@@ -127,7 +129,11 @@ fn open_facts(case: Case) -> List<Fact> {
     facts.append(open_positions(person.income).map(at => Fact.their_income(position, at)))
   }
 
-  facts + open_positions(case.deductions).map(at => Fact.deduction(at))
+  costs = case.deductions
+  used_up = DeductionKind.all.filter(kind => deductions.is_used_up(costs, kind, policy.caps))
+  to_ask =
+    open_positions(costs).filter(at => not (costs[at].kind is some(kind) and used_up.has(kind)))
+  facts + to_ask.map(at => Fact.deduction(at))
 }
 
 fn outcome_of(case: Case, policy: Policy, fact: Fact, answers: Estimate) -> Outcome? {
@@ -266,8 +272,8 @@ pub fn to_settle(case: Case, policy: Policy) -> List<Question> {
   }
 
   // Nothing is asked that's already known, or about the opposing party or anyone else who can't
-  // count.
-  claim every question in result { is_open(case, question.fact) }
+  // count, or about a cost whose kind has reached its cap.
+  claim every question in result { is_worth_asking(case, policy, question.fact) }
 
   claim every question in result {
     question.is_complete(case, policy) and question.runs_from_the_ends(case)
@@ -281,16 +287,16 @@ pub fn to_settle(case: Case, policy: Policy) -> List<Question> {
     }
   }
 
-  // A case that could go either way always has something to ask, and no open fact is left out.
+  // A case that could go either way always has something to ask, and no other fact is left out.
   claim result.is_empty() == not (could_qualify(case, policy) and could_be_over(case, policy))
   claim every fact: Fact {
-    if not result.is_empty() and is_open(case, fact) {
+    if not result.is_empty() and is_worth_asking(case, policy, fact) {
       any question in result { question.fact == fact }
     }
   }
 
   if screening.verdict(case, policy) != :undecided { return [] }
 
-  questions = open_facts(case).map(fact => question_about(case, policy, fact))
+  questions = open_facts(case, policy).map(fact => question_about(case, policy, fact))
   questions.sorted_by(question => Int(question.power()))
 }

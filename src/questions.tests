@@ -91,3 +91,12 @@ test "each answer does just what its question says" (drawn: model.Drawn, picked:
     }
   }
 }
+
+test "a cost is asked about until the lowest amounts of its kind, together, reach the cap" {
+  costs =
+    [between(40, 90), between(60, 60)].map(amount => Entry { ..monthly(amount), kind: :medical })
+  case = applicant(missing(), [], costs)
+  (cap, count) = each((101, 2), (100, 1), (0, 1))
+  policy = office.with_caps(Map.of_pairs([(DeductionKind.medical, Natural(cap))]))
+  expect to_settle(case, policy).size == count
+}

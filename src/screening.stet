@@ -9,8 +9,8 @@ import ./household
 import ./income { Range }
 import ./policy { Policy }
 import ./truth {
-  Truth, are_exact, could_be, could_be_over, could_qualify, countable_income, is_fully_known,
-  lacks_income, member_count, qualifies,
+  Truth, are_exact_or_capped, could_be, could_be_over, could_qualify, countable_income,
+  is_fully_known, lacks_income, member_count, qualifies,
 }
 
 pub type Verdict = eligible | ineligible | undecided
@@ -98,7 +98,8 @@ pub fn verdict(case: Case, policy: Policy) -> Verdict {
   claim if lacks_income(case.income, case.people) { result != :eligible }
 
   // Someone who has answered everything gets a decision.
-  claim if is_fully_known(case.income, case.people) and are_exact(case.deductions) {
+  claim if is_fully_known(case.income, case.people)
+      and are_exact_or_capped(case.deductions, policy.caps) {
     result != :undecided
   }
 

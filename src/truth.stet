@@ -137,6 +137,24 @@ pub spec fn are_exact(known: [Entry]) -> Bool {
   every entry in known { entry.amount.high == entry.amount.low }
 }
 
+pub spec fn least_paid(known: [Entry], kind: DeductionKind) -> Int {
+  known.sum(entry => if entry.kind == kind { in_a_year(entry.amount.low, entry.period) } else { 0 })
+}
+
+// Whether the lowest amounts of a kind already reach its cap.
+pub spec fn reaches_cap(known: [Entry], kind: DeductionKind?, caps: Caps?) -> Bool {
+  kind is some(capped)
+    and caps is some(by_kind)
+    and by_kind.get(capped) is some(cap)
+    and least_paid(known, capped) >= cap * 12
+}
+
+pub spec fn are_exact_or_capped(known: [Entry], caps: Caps?) -> Bool {
+  every entry in known {
+    entry.amount.high == entry.amount.low or reaches_cap(known, entry.kind, caps)
+  }
+}
+
 // Nothing has to be known about someone who can't be a member.
 pub spec fn is_fully_known(own: [Entry], others: [Person]) -> Bool {
   are_exact(own) and every person in others {
