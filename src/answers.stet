@@ -1,13 +1,15 @@
 // Shows that an answer which decides a case is part of a run of such answers, from one end of the
 // fact's range. That's why questions.stet can search from the ends. None of this is compiled.
-import ./case { Case, Estimate, Natural }
-import ./policy { Policy }
+import ./case { Case, DeductionKind, Entry, Estimate, Natural }
+import ./policy { Caps, Policy }
 import ./questions {
-  Fact, Question, answer_is_in, could_give, is_decisive, names, is_open, known_of, would_decide,
+  Fact, Question, answer_is_in, could_give, is_decisive, names, never_decides, is_open,
+  is_past_its_cap, known_of, would_decide,
 }
 import ./screening { Verdict }
 import ./truth {
-  TrueEntry, TruePerson, Truth, allows, could_be, entries_allow, in_a_year, is_member, member_count,
+  TrueEntry, TruePerson, Truth, allows, could_be, could_be_over, could_qualify, deductible,
+  least_paid, true_paid, up_to_cap, entries_allow, in_a_year, is_member, member_count,
   members_income, person_allows, qualifies, true_total,
 }
 
@@ -69,6 +71,38 @@ proof fn total_follows_an_amount(entries: [TrueEntry], at: Int, cents: Int) {
   }
 }
 
+proof fn kind_follows_an_amount(costs: [TrueEntry], at: Int, cents: Int, kind: DeductionKind) {
+  require 0 <= at < costs.size and cents >= 0 and costs[at].cents >= 0
+
+  spec before = true_paid(costs, kind)
+  spec after = true_paid(with_cents(costs, at, cents), kind)
+  claim if cents >= costs[at].cents or costs[at].kind != kind { after >= before }
+  claim if cents <= costs[at].cents or costs[at].kind != kind { after <= before }
+
+  cost = costs[at]
+  prove if cents >= cost.cents {
+    in_a_year(cents, cost.period) >= in_a_year(cost.cents, cost.period)
+  }
+
+  prove if cents <= cost.cents {
+    in_a_year(cents, cost.period) <= in_a_year(cost.cents, cost.period)
+  }
+}
+
+proof fn deductible_follows_an_amount(costs: [TrueEntry], at: Int, cents: Int, caps: Caps?) {
+  require 0 <= at < costs.size and cents >= 0 and costs[at].cents >= 0
+
+  spec after = deductible(with_cents(costs, at, cents), caps)
+  claim if cents >= costs[at].cents { after >= deductible(costs, caps) }
+  claim if cents <= costs[at].cents { after <= deductible(costs, caps) }
+
+  total_follows_an_amount(costs, at, cents)
+  kind_follows_an_amount(costs, at, cents, :child_support)
+  kind_follows_an_amount(costs, at, cents, :dependent_care)
+  kind_follows_an_amount(costs, at, cents, :medical)
+  kind_follows_an_amount(costs, at, cents, :work_expenses)
+}
+
 proof fn any_answer_can_happen(case: Case, real: Truth, fact: Fact, answer: Natural) {
   require is_open(case, fact) and could_be(case, real) and allows(known_of(case, fact), answer)
 
@@ -94,7 +128,7 @@ proof fn verdict_carries_over(
     :own_income(at) => total_follows_an_amount(real.income, at, answer)
     :nights(_) => {}
     :their_income(person, at) => total_follows_an_amount(real.people[person].income, at, answer)
-    :deduction(at) => total_follows_an_amount(real.deductions, at, answer)
+    :deduction(at) => deductible_follows_an_amount(real.deductions, at, answer, policy.caps)
   }
 }
 
@@ -179,4 +213,64 @@ pub proof fn decisive_fact_settles(case: Case, policy: Policy, question: Questio
       prove would_decide(case, policy, fact, Estimate.exactly(last + 1))
     }
   }
+}
+
+proof fn pays_at_least(known: [Entry], costs: [TrueEntry], kind: DeductionKind) {
+  require entries_allow(known, costs)
+
+  claim true_paid(costs, kind) >= least_paid(known, kind)
+
+  if known.size > 0 {
+    last = known.size - 1
+    pays_at_least(known[..last], costs[..last], kind)
+    prove in_a_year(costs[last].cents, costs[last].period)
+      >= in_a_year(known[last].amount.low, known[last].period)
+  }
+}
+
+proof fn capped_answer_changes_nothing(
+  case: Case,
+  policy: Policy,
+  real: Truth,
+  fact: Fact,
+  answer: Natural,
+) {
+  require is_open(case, fact) and is_past_its_cap(case, policy, fact)
+  require could_be(case, real) and allows(known_of(case, fact), answer)
+
+  claim could_give(case, policy, fact, Estimate.exactly(answer), qualifies(real, policy))
+
+  any_answer_can_happen(case, real, fact, answer)
+  changed = with_answer(real, fact, answer)
+  if fact is :deduction(at) and policy.caps is some(caps) {
+    prove every kind: DeductionKind {
+      up_to_cap(changed.deductions, kind, caps) == up_to_cap(real.deductions, kind, caps)
+    } by {
+      kind_follows_an_amount(real.deductions, at, answer, kind)
+      pays_at_least(case.deductions, real.deductions, kind)
+      pays_at_least(case.deductions, changed.deductions, kind)
+    }
+  }
+
+  prove qualifies(changed, policy) == qualifies(real, policy)
+}
+
+// So leaving out its question hides nothing.
+pub proof fn capped_cost_never_decides(case: Case, policy: Policy, fact: Fact) {
+  require is_open(case, fact) and is_past_its_cap(case, policy, fact)
+  require could_qualify(case, policy) and could_be_over(case, policy)
+
+  claim never_decides(case, policy, fact) and not is_decisive(case, policy, fact)
+
+  prove every answer: Natural {
+    every real: Truth {
+      if could_be(case, real) and allows(known_of(case, fact), answer) {
+        could_give(case, policy, fact, Estimate.exactly(answer), qualifies(real, policy))
+      }
+    }
+  } by {
+    capped_answer_changes_nothing(case, policy, real, fact, answer)
+  }
+
+  prove not would_decide(case, policy, fact, Estimate.exactly(known_of(case, fact).low))
 }

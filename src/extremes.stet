@@ -1,13 +1,14 @@
 // Shows that the ends of each range can really happen, by building a truth that reaches them. None
 // of this is compiled. It's why a case is never left undecided needlessly.
-import ./case { Case, Entry, Person }
+import ./case { Case, DeductionKind, Entry, Person }
 import ./household { Share }
 import ./income { Range }
 import ./policy { Policy }
 import ./screening { Comparison }
 import ./truth {
-  TrueEntry, TruePerson, Truth, could_be, countable_income, entries_allow, has_missing, in_a_year,
-  is_member, member_count, members_income, might_be_member, people_allow, person_allows, true_total,
+  TrueEntry, TruePerson, Truth, ceiling_for, could_be, countable_income, deductible, gross_income,
+  least_paid, true_paid, entries_allow, has_missing, in_a_year, is_member, member_count,
+  members_income, might_be_member, people_allow, person_allows, true_total,
 }
 
 // Which end of a range to reach. Where there's no top, `plenty` of cents a year stands for it.
@@ -23,6 +24,12 @@ pub spec fn Aim.end_score(self, range: Range) -> Int {
   if range.high is some(high) { max(high, 0) } else { @plenty }
 }
 
+// Whether a deduction of `cents` is at the aim's end of `range`. More than `plenty` is never
+// needed.
+pub spec fn Aim.is_met_by(self, cents: Int, range: Range) -> Bool {
+  cents >= 0 and if @is_up { cents >= min(@end_score(range), @plenty) } else { cents <= range.low }
+}
+
 pub spec fn is_total_of(range: Range, entries: [Entry]) -> Bool {
   range.low == entries.sum(entry => in_a_year(entry.amount.low, entry.period))
     and if range.high is some(high) {
@@ -30,6 +37,19 @@ pub spec fn is_total_of(range: Range, entries: [Entry]) -> Bool {
         and high == entries.sum(entry => in_a_year(entry.amount.high else 0, entry.period))
     } else {
       has_missing(entries)
+    }
+}
+
+pub spec fn is_paid_for(range: Range, entries: [Entry], kind: DeductionKind) -> Bool {
+  is_missing = any entry in entries { entry.kind == kind and entry.amount.high is none }
+  range.low == least_paid(entries, kind)
+    and if range.high is some(high) {
+      not is_missing
+        and high == entries.sum(entry => {
+          if entry.kind == kind { in_a_year(entry.amount.high else 0, entry.period) } else { 0 }
+        })
+    } else {
+      is_missing
     }
 }
 
@@ -83,24 +103,33 @@ spec fn entry_at_end(entry: Entry, aim: Aim) -> TrueEntry {
   }
 }
 
-spec fn entries_at_end(entries: [Entry], aim: Aim) -> List<TrueEntry> {
+pub spec fn entries_at_end(entries: [Entry], aim: Aim) -> List<TrueEntry> {
   entries.map(entry => entry_at_end(entry, aim))
 }
 
-proof fn entries_reach_their_end(entries: [Entry], range: Range, aim: Aim) {
+proof fn every_entry_reaches_its_end(entries: [Entry], aim: Aim) {
+  claim every entry in entries {
+    cents = in_a_year(entry_at_end(entry, aim).cents, entry.period)
+    cents >= 0 and if aim.is_up and entry.amount.high is none { cents >= aim.plenty } else { true }
+  }
+}
+
+pub proof fn entries_reach_their_end(entries: [Entry], range: Range, aim: Aim) {
   require is_total_of(range, entries)
 
   claim entries_allow(entries, entries_at_end(entries, aim))
+  claim true_total(entries_at_end(entries, aim)) >= 0
   claim aim.score(true_total(entries_at_end(entries, aim))) >= aim.end_score(range)
 
-  prove every entry in entries {
-    in_a_year(entry_at_end(entry, aim).cents, entry.period) >= 0
-      and if aim.is_up and entry.amount.high is none {
-        in_a_year(entry_at_end(entry, aim).cents, entry.period) >= aim.plenty
-      } else {
-        true
-      }
-  }
+  every_entry_reaches_its_end(entries, aim)
+}
+
+pub proof fn kind_reaches_its_end(entries: [Entry], kind: DeductionKind, range: Range, aim: Aim) {
+  require is_paid_for(range, entries, kind)
+
+  claim aim.is_met_by(true_paid(entries_at_end(entries, aim), kind), range)
+
+  every_entry_reaches_its_end(entries, aim)
 }
 
 spec fn person_at_end(person: Person, is_in: Bool, aim: Aim) -> TruePerson {
@@ -156,27 +185,30 @@ proof fn people_reach_their_end(people: [Person], shares: [Share], members: Int,
   }
 }
 
-// Whether the case could turn out with this many members, at the aim's end of `countable`.
-pub spec fn can_happen(
-  case: Case,
-  policy: Policy,
-  members: Int,
-  countable: Range,
-  aim: Aim,
-) -> Bool {
+// Whether the case could turn out at the row's size, and at the aim's end of both of its incomes.
+pub spec fn can_happen(case: Case, policy: Policy, row: Comparison, aim: Aim) -> Bool {
   any real: Truth {
     could_be(case, real)
-      and member_count(real.people) == members
-      and aim.score(countable_income(real, policy)) >= aim.end_score(countable)
+      and member_count(real.people) == row.size - 1
+      and aim.score(gross_income(real)) >= aim.end_score(row.gross)
+      and aim.score(countable_income(real, policy)) >= aim.end_score(row.countable)
   }
 }
 
-spec fn is_left_after(left: Range, gross: Range, deductions: Range) -> Bool {
-  left.low == if deductions.high is some(most) { max(gross.low - most, 0) } else { 0 }
-    and if gross.high is some(most) {
-      left.high == max(most - deductions.low, 0)
+spec fn is_left_after(row: Comparison, allowed: Range) -> Bool {
+  (row.countable.low
+      == if row.monthly_ceiling is some(ceiling) and row.gross.low > ceiling * 12 {
+        row.gross.low
+      } else if allowed.high is some(most) {
+        max(row.gross.low - most, 0)
+      } else {
+        0
+      })
+    and if row.gross.high is some(most) {
+      is_over = row.monthly_ceiling is some(ceiling) and most > ceiling * 12
+      row.countable.high == if is_over { most } else { max(most - allowed.low, 0) }
     } else {
-      left.high is none
+      row.countable.high is none
     }
 }
 
@@ -186,31 +218,36 @@ pub proof fn case_reaches_its_end(
   policy: Policy,
   own: Range,
   shares: [Share],
-  gross: Range,
-  deductions: Range,
+  allowed: Range,
   row: Comparison,
   aim: Aim,
 ) {
-  require is_total_of(own, case.income) and is_total_of(deductions, case.deductions)
+  require is_total_of(own, case.income)
+  require every any_aim: Aim {
+    any_aim.is_met_by(deductible(entries_at_end(case.deductions, any_aim), policy.caps), allowed)
+  }
+
   require shares.size == case.people.size
   require every i in 0..shares.size { is_share_of(shares[i], case.people[i]) }
-  require every any_aim: Aim { can_reach(gross, own, shares, row.size - 1, any_aim) }
-  require is_left_after(row.countable, gross, deductions)
+  require every any_aim: Aim { can_reach(row.gross, own, shares, row.size - 1, any_aim) }
+  require row.monthly_ceiling == ceiling_for(policy, row.size - 1) and is_left_after(row, allowed)
 
-  claim can_happen(case, policy, row.size - 1, row.countable, aim)
+  claim can_happen(case, policy, row, aim)
 
-  income_aim = Aim { is_up: aim.is_up, plenty: aim.plenty + max(deductions.low, 0) }
-  deductions_aim = Aim { is_up: not aim.is_up, plenty: max(gross.low, 0) }
-  prove can_reach(gross, own, shares, row.size - 1, income_aim)
+  income_aim = Aim { is_up: aim.is_up, plenty: aim.plenty + max(allowed.low, 0) }
+  deductions_aim = Aim { is_up: not aim.is_up, plenty: max(row.gross.low, 0) }
+  prove can_reach(row.gross, own, shares, row.size - 1, income_aim)
   entries_reach_their_end(case.income, own, income_aim)
   people_reach_their_end(case.people, shares, row.size - 1, income_aim)
-  entries_reach_their_end(case.deductions, deductions, deductions_aim)
   real = Truth {
     income: entries_at_end(case.income, income_aim),
     people: people_at_end(case.people, shares, row.size - 1, income_aim),
     deductions: entries_at_end(case.deductions, deductions_aim),
   }
 
+  prove entries_allow(case.deductions, real.deductions)
   prove could_be(case, real) and member_count(real.people) == row.size - 1
+  prove deductions_aim.is_met_by(deductible(real.deductions, policy.caps), allowed)
+  prove income_aim.score(gross_income(real)) >= income_aim.end_score(row.gross)
   prove aim.score(countable_income(real, policy)) >= aim.end_score(row.countable)
 }

@@ -100,6 +100,14 @@ pub spec fn would_decide(case: Case, policy: Policy, fact: Fact, answers: Estima
     and could_give(case, policy, fact, answers, false))
 }
 
+pub spec fn never_decides(case: Case, policy: Policy, fact: Fact) -> Bool {
+  every answer: Natural {
+    if allows(known_of(case, fact), answer) {
+      not would_decide(case, policy, fact, Estimate.exactly(answer))
+    }
+  }
+}
+
 pub spec fn names(promise: Outcome?, answer: Int) -> Bool {
   promise is some(outcome) and allows(outcome.answers, answer)
 }

@@ -4,10 +4,10 @@
 // of the rules here.
 part promises
 
-import ./answers { deciding_answer_is_in_a_run, decisive_fact_settles }
+import ./answers { capped_cost_never_decides, deciding_answer_is_in_a_run, decisive_fact_settles }
 import ./case { Case, DeductionKind, Entry, Estimate, Natural }
 import ./deductions
-import ./policy { Policy }
+import ./policy { Caps, Policy }
 import ./screening { Verdict }
 import ./truth {
   TrueEntry, Truth, allows, are_exact, are_exact_or_capped, could_be, could_be_over, could_qualify,
@@ -91,6 +91,22 @@ fn open_positions(entries: [Entry]) -> List<Size> {
   positions
 }
 
+fn costs_to_ask(costs: [Entry], caps: Caps?) -> List<Size> {
+  claim every at in result {
+    is_open_at(costs, at) and not reaches_cap(costs, costs[at].kind, caps)
+  }
+
+  claim every at in 0..costs.size {
+    if is_open_at(costs, at) and not reaches_cap(costs, costs[at].kind, caps) { result.has(at) }
+  }
+
+  claim if result.is_empty() { are_exact_or_capped(costs, caps) }
+
+  used_up = DeductionKind.all.filter(kind => deductions.is_used_up(costs, kind, caps))
+  prove every kind: DeductionKind { used_up.has(kind) == reaches_cap(costs, kind, caps) }
+  open_positions(costs).filter(at => not (costs[at].kind is some(kind) and used_up.has(kind)))
+}
+
 spec fn comes_before(fact: Fact, position: Int) -> Bool {
   match fact {
     :own_income(_) => true
@@ -129,11 +145,7 @@ fn open_facts(case: Case, policy: Policy) -> List<Fact> {
     facts.append(open_positions(person.income).map(at => Fact.their_income(position, at)))
   }
 
-  costs = case.deductions
-  used_up = DeductionKind.all.filter(kind => deductions.is_used_up(costs, kind, policy.caps))
-  to_ask =
-    open_positions(costs).filter(at => not (costs[at].kind is some(kind) and used_up.has(kind)))
-  facts + to_ask.map(at => Fact.deduction(at))
+  facts + costs_to_ask(case.deductions, policy.caps).map(at => Fact.deduction(at))
 }
 
 fn outcome_of(case: Case, policy: Policy, fact: Fact, answers: Estimate) -> Outcome? {
@@ -295,7 +307,22 @@ pub fn to_settle(case: Case, policy: Policy) -> List<Question> {
     }
   }
 
+  // No answer about a cost that's left out would decide the case.
+  claim every fact: Fact {
+    if not result.is_empty() and is_open(case, fact) and is_past_its_cap(case, policy, fact) {
+      never_decides(case, policy, fact)
+    }
+  }
+
   if screening.verdict(case, policy) != :undecided { return [] }
+
+  prove every fact: Fact {
+    if is_open(case, fact) and is_past_its_cap(case, policy, fact) {
+      never_decides(case, policy, fact) and not is_decisive(case, policy, fact)
+    }
+  } by {
+    capped_cost_never_decides(case, policy, fact)
+  }
 
   questions = open_facts(case, policy).map(fact => question_about(case, policy, fact))
   questions.sorted_by(question => Int(question.power()))

@@ -9,8 +9,8 @@ import ./household
 import ./income { Range }
 import ./policy { Policy }
 import ./truth {
-  Truth, are_exact_or_capped, could_be, could_be_over, could_qualify, countable_income,
-  is_fully_known, lacks_income, member_count, qualifies,
+  Truth, are_exact_or_capped, ceiling_for, could_be, gross_income, could_be_over, could_qualify,
+  countable_income, is_fully_known, lacks_income, member_count, qualifies,
 }
 
 pub type Verdict = eligible | ineligible | undecided
@@ -27,24 +27,27 @@ pub data Comparison {
 pub fn compare(case: Case, policy: Policy) -> List<Comparison> {
   require policy.limits.size > case.people.size
 
-  // The true size has a row, with that size's limit and a range that holds the true income.
+  // The true size has a row, with that size's limit, and ranges that hold the true incomes.
   claim every real: Truth {
     if could_be(case, real) {
       any row in result {
         row.size == 1 + member_count(real.people)
           and row.monthly_limit == policy.limits[member_count(real.people)]
+          and row.gross.covers(gross_income(real))
           and row.countable.covers(countable_income(real, policy))
       }
     }
   }
 
-  // Each row has its own size's limit, and both ends of its range could really happen.
+  // Each row has its own size's limit and ceiling, and both ends of its ranges could really happen.
   claim every row in result {
-    row.size >= 1 and policy.limits.get(row.size - 1) == row.monthly_limit
+    row.size >= 1
+      and policy.limits.get(row.size - 1) == row.monthly_limit
+      and ceiling_for(policy, row.size - 1) == row.monthly_ceiling
   }
 
   claim every aim: Aim {
-    every row in result { can_happen(case, policy, row.size - 1, row.countable, aim) }
+    every row in result { can_happen(case, policy, row, aim) }
   }
 
   own = income.total(case.income)
@@ -66,9 +69,9 @@ pub fn compare(case: Case, policy: Policy) -> List<Comparison> {
 
   prove every i in 0..shares.size { is_share_of(shares[i], case.people[i]) }
   prove every aim: Aim {
-    every k, row in rows { can_happen(case, policy, row.size - 1, row.countable, aim) }
+    every row in rows { can_happen(case, policy, row, aim) }
   } by {
-    case_reaches_its_end(case, policy, own, shares, possible.incomes[k], allowed, row, aim)
+    case_reaches_its_end(case, policy, own, shares, allowed, row, aim)
   }
 
   rows
@@ -107,16 +110,13 @@ pub fn verdict(case: Case, policy: Policy) -> Verdict {
   prove every row in comparisons {
     if not row.is_over() { could_qualify(case, policy) }
   } by {
-    prove can_happen(case, policy, row.size - 1, row.countable, Aim { is_up: false, plenty: 0 })
+    prove can_happen(case, policy, row, Aim { is_up: false, plenty: 0 })
   }
 
   prove every row in comparisons {
     if not row.is_within() { could_be_over(case, policy) }
   } by {
-    prove can_happen(case, policy, row.size - 1, row.countable, Aim {
-      is_up: true,
-      plenty: row.monthly_limit * 12 + 1,
-    })
+    prove can_happen(case, policy, row, Aim { is_up: true, plenty: row.monthly_limit * 12 + 1 })
   }
 
   if comparisons.all(comparison => comparison.is_within()) { return :eligible }
