@@ -8,8 +8,8 @@ import ./case {
   Case, DeductionKind, Entry, Estimate, Frequency, Natural, Person, Relationship, Weeks,
 }
 import ./form {
-  has_no_top, is_case_in, is_person_in, item_count, leaves_out_a_payment, leaves_out_an_amount,
-  leaves_out_a_deduction, leaves_out_income,
+  has_no_top, is_case_in, is_person_in, item_count, keeps_kinds, leaves_out_a_payment,
+  leaves_out_an_amount, leaves_out_a_deduction, leaves_out_income,
 }
 import ./truth { has_missing }
 
@@ -194,7 +194,7 @@ fn read_source(node: Node) -> Text {
 
 fn read_deductions(node: Node) -> List<Entry> {
   claim if succeeds and node.is_in_fully_parsed_doc() {
-    has_missing(result) == leaves_out_a_deduction(node)
+    has_missing(result) == leaves_out_a_deduction(node) and keeps_kinds(node, result)
   }
 
   if not node.has_value() { return [Entry.unasked("total deductions")] }

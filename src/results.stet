@@ -8,7 +8,8 @@ import ./policy { Policy }
 import ./questions { Question }
 import ./screening { Comparison, Verdict }
 import ./truth {
-  Truth, could_be, could_be_over, could_qualify, differ_only_in_opposing_income, lacks_income,
+  Truth, could_be, could_be_over, could_qualify, differ_only_in_opposing_income, is_itemized_from,
+  lacks_income,
 }
 
 pub type Screened {
@@ -40,7 +41,9 @@ fn without_opposing_income(take case: Case) -> Case {
 }
 
 // Caps go by kind, so under them an unknown total of deductions becomes an unknown amount of each.
-fn itemized(take case: Case, policy: Policy) -> Case {
+pub fn itemized(take case: Case, policy: Policy) -> Case {
+  claim is_itemized_from(result, old case, policy)
+
   if policy.caps is none { return case }
 
   if case.deductions is [total] and total.kind is none and total.amount == Estimate.unknown() {

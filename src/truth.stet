@@ -155,6 +155,31 @@ pub spec fn are_exact_or_capped(known: [Entry], caps: Caps?) -> Bool {
   }
 }
 
+pub spec fn is_unknown_total(known: [Entry]) -> Bool {
+  known.size == 1 and known[0].kind is none and known[0].amount.low == 0 and has_missing(known)
+}
+
+pub spec fn is_unknown_by_kind(known: [Entry]) -> Bool {
+  known.size == 4
+    and known[0].kind == :child_support
+    and known[1].kind == :dependent_care
+    and known[2].kind == :medical
+    and known[3].kind == :work_expenses
+    and every entry in known {
+      entry.amount.low == 0 and entry.amount.high is none and entry.period == :regular(:month)
+    }
+}
+
+// Whether `whole` is the case that's screened under this policy.
+pub spec fn is_itemized_from(whole: Case, known: Case, policy: Policy) -> Bool {
+  whole == Case { ..known, deductions: whole.deductions }
+    and if policy.caps is not none and is_unknown_total(known.deductions) {
+      is_unknown_by_kind(whole.deductions)
+    } else {
+      whole.deductions == known.deductions
+    }
+}
+
 // Nothing has to be known about someone who can't be a member.
 pub spec fn is_fully_known(own: [Entry], others: [Person]) -> Bool {
   are_exact(own) and every person in others {
