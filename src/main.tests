@@ -503,3 +503,23 @@ test "unknown deductions are asked about by kind, unless no amount could help" w
   every_cap = office_caps + "child_support,300.00\nmedical,200.00\n"
   expect_report(applicants, "--caps caps", printed, every_cap)
 }
+
+// From worst to best, 0 to 2, as the first row of each applicant has it.
+fn printed_ranks(flags: Str) -> List<Int> {
+  rows = run_command("limits applicants{flags}").stdout.cut_text("\n\n").0.lines()
+  rows.filter(row => row.starts_with("A")).map(row => {
+    verdict = row.words().get(4) else panic("it follows the id, two names and the old verdict")
+    ["ineligible", "undecided", "eligible"].find(verdict) else panic("it's a verdict")
+  })
+}
+
+test "adding a ceiling or caps never improves a printed verdict" (seed: u32) with scenarios {
+  with_office(invented.office(seed, 20, :both), () => {
+    plain = printed_ranks("")
+    both = printed_ranks(" --ceiling ceiling --caps caps")
+    expect plain.size == 20
+    for one in [printed_ranks(" --ceiling ceiling"), printed_ranks(" --caps caps")] {
+      for at, best in plain { expect both[at] <= one[at] <= best }
+    }
+  })
+}
