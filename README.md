@@ -9,11 +9,12 @@ blank as zero, and counts everyone who stays in the home. The command still call
 and for the old verdict, and works out the household and its income itself.
 
 ## Running it
-Building needs Python 3.11 or later and a C compiler. The applicants and limits in samples/ are invented.
+Building needs Python 3.11 or later and a C compiler. All that's in samples/ is invented.
 
     stet release -o out/screen
     out/screen samples/limits.csv samples/applicants.json
     out/screen samples/limits.csv samples/applicants.json --explain A7
+    out/screen samples/limits.csv samples/applicants.json --ceiling samples/ceiling.csv --caps samples/caps.csv
 
 The first run prints [samples/report.txt](samples/report.txt), of which this is a part. A star marks
 a changed outcome. `--explain` shows how one applicant's figures were reached.
@@ -51,23 +52,63 @@ An amount, a payment or `nights` is a number, or a range such as `{"low": 300, "
 may lack either end. **Left out or `null`, it's unknown.** So is a whole `income` or `deductions`:
 write `[]` to say that there's none.
 
+## Limiting deductions
+Two options limit what's deducted. They work alone, together and with `--explain`, and the old
+screener ignores both.
+
+**`--ceiling FILE`** gives a monthly ceiling for each household size, in the same form as the limits.
+If gross income, before deductions, is over the ceiling, nothing is deducted. Equal to it is within
+it. A ceiling below the limit is a mistake. This is [samples/ceiling.csv](samples/ceiling.csv):
+
+    household_size,monthly_limit
+    1,2640
+    2,3568
+    3,4496
+    4,5424
+    additional,928
+
+**`--caps FILE`** gives the most that's deducted a month for all of a case's costs of one kind. A cap
+of 0 disallows the kind, and a kind that isn't listed has no cap. An unknown or repeated kind is a
+mistake. This is [samples/caps.csv](samples/caps.csv):
+
+    kind,monthly_cap
+    dependent_care,400.00
+    medical,200.00
+    work_expenses,0.00
+
+With caps, unknown deductions become an unknown monthly amount of each kind. A threshold is what the
+person earns or pays, before any cap, and nothing is asked about a kind whose lowest amounts already
+reach its cap.
+
+With both samples, the command prints [samples/limited_report.txt](samples/limited_report.txt). The
+ceiling adds the columns `Gross income` and `Ceiling`, and `--explain A7` has these lines:
+
+      Deductions
+        dependent care: $346.67 to $476.67
+        dependent care after its cap of $400.00: $346.67 to $400.00
+      New: eligible
+        household of 2, $2,100.00 to $2,153.34 against $2,230.00; gross $2,500.00 against a ceiling of $3,568.00
+
 ## The rules
 - The household is the applicant, and each partner, child or dependent who stays 182 nights a year
   or more, unless they're the opposing party.
-- Countable income is the household's income less the deductions. A year has 52 weeks and 12 months,
-  and irregular pay is averaged over its weeks. Income equal to the limit is eligible.
-- If it's unclear who is in the household, each size that it could be is compared with its own limit,
-  on a row of its own. A verdict needs all the rows to agree.
+- Countable income is the household's income less the deductions that any ceiling and caps allow. A
+  year has 52 weeks and 12 months, and irregular pay is averaged over its weeks. Income equal to the
+  limit is eligible.
+- If it's unclear who is in the household, each size that it could be is compared with its own limit
+  and ceiling, on a row of its own. A verdict needs all the rows to agree.
 
 [NOTES.md](NOTES.md) has the rest of the rules.
 
 ## What's proved, and what's tested
-The proofs hold for any limits, and for runs that finish: none rules out a crash. Their terms are in
-src/form.stet, src/truth.stet and src/promises.stet.
+The proofs hold for any limits, with any ceiling and caps or none, and for runs that finish: none
+rules out a crash. Their terms are in src/form.stet, src/truth.stet, src/promises.stet and
+src/limiting.stet.
 
 **Reading the applicants**, for a file that's accepted and is nested at most 100 deep:
 - Someone's income, or the deductions, are read as having no top just when the file leaves out the
   list, an amount, a payment or a range's `high`.
+- Every deduction that's listed has a kind. That it's the file's kind is only tested.
 - Everyone in `people` is kept, and is the opposing party just when the file marks them so.
 - No two names in a case have the same key. Which spellings share a key is only tested.
 
@@ -77,12 +118,18 @@ rounded down to a cent:
   ineligible just when they're over it however those turn out. So it's undecided only if it could go
   either way.
 - Nobody is called eligible while an income is missing for them or a possible member.
-- The true size and income are in one of the computed rows, and both ends of each row could happen.
-  Rounding a figure up to a month's cents never moves it across a limit.
+- The true size, gross income and countable income are in one of the computed rows, and both ends of
+  each row could happen. Rounding a figure up to a month's cents never moves it across a limit or a
+  ceiling.
+- Nobody is called eligible whose gross income could be over their ceiling, or who might be within the
+  limit only by deducting more than a cap allows. Ceilings are refused just when one is below its limit.
+- Adding a ceiling or a cap, or lowering one, never improves a verdict. That includes turning unknown
+  deductions into four amounts.
 
 **The questions**, before they're put in words:
 - An undecided case has at least one, and one for every open fact that could count. None is about
-  the opposing party, or anyone else who can't be a member.
+  the opposing party, or anyone else who can't be a member. Nor is any about a cost whose kind has
+  reached its cap, and no answer about such a cost would decide the case.
 - If the true answer is among those named, the verdict named is the true one. Every answer that
   would decide the case is named, up to the largest amount that a file can hold.
 - A question that "settles it" names every possible answer. If every answer to some fact would
@@ -98,12 +145,13 @@ These are only tested:
 - The rest of reading: the amounts, periods, nights and relationships, and which files are refused.
 - The Python module and its lookup, and that each applicant is paired with their own old result. The
   number and range of its answers are checked on every run.
+- Reading the ceiling and the caps, and that the options' files are the ones that are applied.
 - Putting the results in words, including which figure is printed where, and the numbering of entries
   that share a name.
 
 For those, the tests invent offices and applicants (src/invented.tests), run the whole command with
 the real Python module, and compare every line of the report and of `--explain` with one that's
 worked out separately (src/by_hand.tests). They also change the opposing parties' incomes in the
-file, and expect the same output.
+file, and expect the same output. They do both with each option, with both and with neither.
 
 Nothing can tell that two differently spelled names, such as "Rex Vale" and "R. Vale", are one person.

@@ -2,10 +2,13 @@
 # Runs the built program, $PROGRAM, and its Python module on the invented applicants.
 set -eu
 samples=$(dirname "$0")/../samples
-cp "$samples/limits.csv" "$samples/applicants.json" .
+cp "$samples/limits.csv" "$samples/applicants.json" "$samples/ceiling.csv" "$samples/caps.csv" .
 
 "$PROGRAM" limits.csv applicants.json > out
 diff "$samples/report.txt" out
+
+"$PROGRAM" limits.csv applicants.json --ceiling ceiling.csv --caps caps.csv > out
+diff "$samples/limited_report.txt" out
 
 code=0
 "$PROGRAM" applicants.json applicants.json > out 2> err || code=$?
