@@ -61,6 +61,7 @@ proof fn total_follows_an_amount(entries: [TrueEntry], at: Int, cents: Int) {
     true_total(with_cents(entries, at, cents)) <= true_total(entries)
   }
 
+  // Rounding keeps the order, both ways.
   entry = entries[at]
   prove if cents >= entry.cents {
     in_a_year(cents, entry.period) >= in_a_year(entry.cents, entry.period)
@@ -79,6 +80,7 @@ proof fn kind_follows_an_amount(costs: [TrueEntry], at: Int, cents: Int, kind: D
   claim if cents >= costs[at].cents or costs[at].kind != kind { after >= before }
   claim if cents <= costs[at].cents or costs[at].kind != kind { after <= before }
 
+  // Rounding keeps the order, both ways.
   cost = costs[at]
   prove if cents >= cost.cents {
     in_a_year(cents, cost.period) >= in_a_year(cost.cents, cost.period)
@@ -246,13 +248,12 @@ proof fn capped_answer_changes_nothing(
     prove every kind: DeductionKind {
       up_to_cap(changed.deductions, kind, caps) == up_to_cap(real.deductions, kind, caps)
     } by {
+      // The other kinds don't move, and this one is at its cap both before and after.
       kind_follows_an_amount(real.deductions, at, answer, kind)
       pays_at_least(case.deductions, real.deductions, kind)
       pays_at_least(case.deductions, changed.deductions, kind)
     }
   }
-
-  prove qualifies(changed, policy) == qualifies(real, policy)
 }
 
 // So leaving out its question hides nothing.
@@ -271,6 +272,4 @@ pub proof fn capped_cost_never_decides(case: Case, policy: Policy, fact: Fact) {
   } by {
     capped_answer_changes_nothing(case, policy, real, fact, answer)
   }
-
-  prove not would_decide(case, policy, fact, Estimate.exactly(known_of(case, fact).low))
 }

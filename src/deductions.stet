@@ -25,8 +25,6 @@ fn paid(entries: [Entry], kind: DeductionKind) -> Range {
       if entries_allow(entries, real) { sum.covers(true_paid(real[..at], kind)) }
     }
 
-    invariant is_paid_for(sum, entries[..at], kind)
-
     if entry.kind == kind { sum = sum.plus(income.yearly(entry)) }
   }
 

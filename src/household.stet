@@ -92,6 +92,8 @@ pub fn possibilities(own: Range, shares: [Share]) -> Possibilities {
   var smallest: Size = 1, incomes: List<Range> = [own]
   for at, share in shares {
     invariant smallest >= 1 and incomes.size >= 1 and smallest + incomes.size <= at + 2
+
+    // Some row holds the true size and income of the people so far.
     invariant every real: List<TruePerson> {
       if shares_allow(shares, real) { accounts_for(smallest, incomes, own, real[..at]) }
     }

@@ -99,14 +99,7 @@ fn read_case(node: Node) -> Case {
 
   // Someone who's listed twice could be the opposing party once, and still be counted.
   var people = List<Person>(), names = Set.of([name_key(name)])
-  for at, listed in items_of(node.at("people")) {
-    invariant people.size == at
-      and if node.is_in_fully_parsed_doc() {
-        every k, each in people { is_person_in(node.at("people").item(k), each) }
-      } else {
-        true
-      }
-
+  for listed in items_of(node.at("people")) {
     invariant names.has(name_key(name)) and every each in people { names.has(name_key(each.name)) }
 
     person = read_person(listed)

@@ -102,7 +102,6 @@ proof fn same_facts_do_no_better(case: Case, strict: Policy, loose: Policy) {
     if could_be(case, real) and qualifies(real, strict) { qualifies(real, loose) }
   } by {
     kinds_fit_in_the_total(case.deductions, real.deductions)
-    prove 0 <= deductible(real.deductions, strict.caps) <= deductible(real.deductions, loose.caps)
   }
 }
 
@@ -143,6 +142,8 @@ pub proof fn limiting_never_helps(known: Case, before: OldResult, strict: Policy
 
   strict_case = results.itemized(known, strict)
   same_facts_do_no_better(strict_case, strict, loose)
+
+  // Only here are two different cases screened, and each direction needs the bridge between them.
   if loose.caps is none and strict.caps is not none and is_unknown_total(known.deductions) {
     prove every real: Truth {
       if could_be(strict_case, real) and qualifies(real, loose) { could_qualify(known, loose) }

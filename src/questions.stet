@@ -103,7 +103,6 @@ fn costs_to_ask(costs: [Entry], caps: Caps?) -> List<Size> {
   claim if result.is_empty() { are_exact_or_capped(costs, caps) }
 
   used_up = DeductionKind.all.filter(kind => deductions.is_used_up(costs, kind, caps))
-  prove every kind: DeductionKind { used_up.has(kind) == reaches_cap(costs, kind, caps) }
   open_positions(costs).filter(at => not (costs[at].kind is some(kind) and used_up.has(kind)))
 }
 
