@@ -43,15 +43,16 @@ The owner has settled these eight:
   again, unmarked, as "R. Vale", that's taken as another person, whose income counts. So is a name
   with a look-alike letter from another alphabet.
 - Irregular pay is rounded payment by payment: each one's yearly share is rounded down to a cent.
-  That never turns anyone away, but can let in someone who's over a limit or a ceiling by less than a
-  cent a year for each payment. Against $1,650 a month, eight payments of $380.77 in eight weeks are
-  eligible, and the same money as one payment, or as weekly pay, isn't.
+  That never turns anyone away, but can let in someone who's over a limit or a ceiling by less than
+  a cent a year for each payment. Against $1,650 a month, eight payments of $380.77 in eight weeks
+  are eligible, and the same money as one payment, or as weekly pay, isn't.
 
 And these came with the code:
 - A mistake anywhere in any file stops the run, and nobody is screened. The message gives its place,
   counting JSON items from 0.
 - A ceiling below the limit is looked for at each size from 1 to one more than the longest list of
-  people, counting those who can't be members. The message names the smallest such size, and no line.
+  people, counting those who can't be members. The message names the smallest such size, and no
+  line.
 - With `--caps`, unknown deductions become four amounts even if the file has no rows.
 - A cap applies to a year's total, so a yearly cost is spread over all twelve months' caps.
 - A field with an unknown name is refused, and so is an `opposing_party` that isn't true or false.

@@ -122,7 +122,8 @@ rounded down to a cent:
   each row could happen. Rounding a figure up to a month's cents never moves it across a limit or a
   ceiling.
 - Nobody is called eligible whose gross income could be over their ceiling, or who might be within the
-  limit only by deducting more than a cap allows. Ceilings are refused just when one is below its limit.
+  limit only by deducting more than a cap allows.
+- Ceilings that were read are refused just when one is below its limit.
 - Adding a ceiling or a cap, or lowering one, never improves a verdict. That includes turning unknown
   deductions into four amounts.
 
@@ -152,6 +153,6 @@ These are only tested:
 For those, the tests invent offices and applicants (src/invented.tests), run the whole command with
 the real Python module, and compare every line of the report and of `--explain` with one that's
 worked out separately (src/by_hand.tests). They also change the opposing parties' incomes in the
-file, and expect the same output. They do both with each option, with both and with neither.
+file, and expect the same output. Each runs with either option, both and neither.
 
 Nothing can tell that two differently spelled names, such as "Rex Vale" and "R. Vale", are one person.
