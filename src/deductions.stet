@@ -6,7 +6,8 @@ import ./extremes {
 import ./income { Range }
 import ./policy { Caps }
 import ./truth {
-  TrueEntry, are_exact_or_capped, deductible, entries_allow, reaches_cap, true_paid, up_to_cap,
+  TrueEntry, are_exact_or_capped, deductible, entries_allow, in_a_year, reaches_cap, true_paid,
+  up_to_cap,
 }
 
 fn paid(entries: [Entry], kind: DeductionKind) -> Range {
@@ -25,7 +26,16 @@ fn paid(entries: [Entry], kind: DeductionKind) -> Range {
       if entries_allow(entries, real) { sum.covers(true_paid(real[..at], kind)) }
     }
 
-    if entry.kind == kind { sum = sum.plus(income.yearly(entry)) }
+    if entry.kind != kind { continue }
+
+    amount = income.yearly(entry)
+
+    // Rounding keeps the order. The prover can find this alone, but only by a long search.
+    prove every real: List<TrueEntry> {
+      if entries_allow(entries, real) { amount.covers(in_a_year(real[at].cents, real[at].period)) }
+    }
+
+    sum = sum.plus(amount)
   }
 
   sum
