@@ -1,10 +1,13 @@
 # Notes
 
 ## Open questions
-None.
+- `--compare` was asked to show the old income on every row, but that figure can hold the opposing
+  party's income, which rule 4 keeps out of all that's printed. Rule 4 wins, so those rows show `-`,
+  and can't be the largest difference, though the old screener may be furthest off for them. Should
+  they show something else, such as the old figure without the opposing party?
 
 ## Rules that must always hold
-Each holds with `--ceiling`, with `--caps`, with both and with neither.
+Each holds with `--ceiling`, with `--caps`, with both and with neither, and with `--compare` too.
 
 1. Income that nobody has told us is never taken as zero: I'm not called eligible while the income
    of someone who may be in my household is missing.
@@ -23,6 +26,8 @@ Each holds with `--ceiling`, with `--caps`, with both and with neither.
    allows.
 9. Adding a ceiling or a cap never improves my verdict, where eligible is better than undecided, and
    undecided than ineligible.
+10. `--compare` changes none of my verdicts, figures or questions.
+11. A difference that's shown is exactly my row's printed Monthly income less its printed Old income.
 
 ## Other rules
 The owner has settled these eight:
@@ -73,6 +78,11 @@ And these came with the code:
   the file's order, as in `medical costs (entry 2 of 2)`. A threshold is for that entry alone.
 - Nothing is asked about someone who can't be in the household, or about a deduction once the lowest
   amounts of its kind reach the cap. Every other open fact is listed, even if it can't help.
+- `--compare` withholds the old income whenever the old screener counts an opposing party, even one
+  with no income, since showing it only then would give that away. If every opposing party's nights
+  are the plain number 0, it holds none of their income, and is shown. `--explain` withholds the old
+  figures of any case with an opposing party.
+- A range whose ends round to the same cent is printed as a range, and has no difference.
 - Undecided counts as a changed outcome, since the old screener always decides.
 - The old screener takes a range of dollars as its middle, or its only end, and leaves out only a
   person whose nights are the plain number 0. It keeps monthly pay as it is, divides yearly pay by
