@@ -323,9 +323,25 @@ fn questions(office: Office, applicant: Applicant) -> Text {
   settling + helping + others
 }
 
-pub fn summary(office: Office) -> Text {
+// Reads a printed figure back. A range, "or more", "unknown" and "-" aren't one.
+fn cents_in(cell: Str) -> Int? {
+  cell.replace("$", "").replace(",", "").replace(".", "").to_int()
+}
+
+// The old income, and what's left when it's taken from the monthly income, as both are printed.
+fn compared(applicant: Applicant, monthly_income: Str) -> List<Text> {
+  if applicant.people.any(person => person.opposing_party == true) { return ["-", "-"] }
+
+  before = old_figures(applicant).1
+  now = cents_in(monthly_income) else return [dollars(before), "-"]
+  sign = ["-", "", "+"][(now - before).sign() + 1]
+  [dollars(before), "{sign}{dollars((now - before).abs())}"]
+}
+
+pub fn summary(office: Office, compares: Bool = false) -> Text {
   var cells: List<List<Text>> = [["ID", "Name", "Old", "New", "Size", "Monthly income", "Limit"]]
   if office.ceiling is not none { cells[0].append(["Gross income", "Ceiling"]) }
+  if compares { cells[0].append(["Old income", "Difference"]) }
   var changes = List<Text>(), to_ask = ""
   for applicant in office.applicants {
     before = old_verdict(office, applicant)
@@ -337,7 +353,7 @@ pub fn summary(office: Office) -> Text {
       if now == before { now } else { "{now} *" },
     ]
     for row in printed_rows(office, blanks_of(office, applicant)) {
-      cells.push(who + row)
+      cells.push(if compares { who + row + compared(applicant, row[1]) } else { who + row })
       who = ["", "", "", ""]
     }
 

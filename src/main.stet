@@ -1,4 +1,4 @@
-// screen LIMITS APPLICANTS [--ceiling FILE] [--caps FILE] [--explain ID]
+// screen LIMITS APPLICANTS [--ceiling FILE] [--caps FILE] [--compare] [--explain ID]
 //
 // Screens each applicant with the old Python module and with the new rules, and prints both.
 import cli
@@ -17,6 +17,7 @@ data Options {
   applicants: cli.File,  // the applicants, as JSON
   ceiling: cli.File?,    // monthly gross incomes above which nothing is deducted, as CSV
   caps: cli.File?,       // the most that's deducted a month for each kind of cost, as CSV
+  compare: Bool,         // show how far each income is from the old screener's
   explain: Text?,        // show the working for one applicant
 }
 
@@ -114,7 +115,7 @@ fn run(options: Options) {
   output = if options.explain is some(id) {
     explain(results, policy, id)
   } else {
-    report.summary(results, policy)
+    report.summary(results, policy, options.compare)
   }
 
   io.with_stdout(printer => printer(output)) catch e {

@@ -84,7 +84,7 @@ test "a question about one of two medical costs can't be taken for their total" 
 // The applicant's own wages are open, so there are thresholds to leak through. Each of these
 // incomes is too much for the old screener.
 test "no question or threshold depends on the opposing party's income" with scenarios {
-  options = each("", " --explain A3")
+  options = each("", " --compare", " --explain A3")
   theirs = each(
     `"amount": 99000, "per": "year"`,
     `"amount": {"low": 5000}, "per": "month"`,
@@ -102,7 +102,7 @@ test "no question or threshold depends on the opposing party's income" with scen
 
 // Both salaries are too much for the old screener, whose verdict is all that they can change.
 test "no figure that's printed depends on the opposing party's income" with scenarios {
-  options = each("", " --explain A3")
+  options = each("", " --compare", " --explain A3")
   with_samples(() => {
     write_file("richer", sample_applicants.replace("64000", "99000"))
     printed = run_command("limits applicants{options}")
@@ -131,9 +131,13 @@ test "every printed line is the one that's worked out by hand" (seed: u32) with 
   with_office(office, () => {
     expect run_command("limits applicants{office.flags()}")
       == CommandResult { stdout: by_hand.summary(office) }
+    expect run_command("limits applicants{office.flags()} --compare")
+      == CommandResult { stdout: by_hand.summary(office, compares: true) }
     for applicant in office.applicants {
-      expect run_command("limits applicants{office.flags()} --explain {applicant.id}")
-        == CommandResult { stdout: by_hand.working(office, applicant) }
+      explain = "limits applicants{office.flags()} --explain {applicant.id}"
+      working = CommandResult { stdout: by_hand.working(office, applicant) }
+      expect run_command(explain) == working
+      expect run_command("{explain} --compare") == working
     }
   })
 }
@@ -223,8 +227,8 @@ test "whatever the case, nothing that's printed depends on the opposing party's 
   second = with_opposing_income(office, invented.office(seeds[2], 8))
   with_office(first, () => {
     write_file("second", second.applicants_json())
-    for explain in [""] + office.applicants.map(applicant => " --explain {applicant.id}") {
-      options = office.flags() + explain
+    for view in ["", " --compare"] + office.applicants.map(each => " --explain {each.id}") {
+      options = office.flags() + view
       printed = run_command("limits applicants{options}")
       expect printed.exit_code == 0 and run_command("limits second{options}") == printed
     }
@@ -521,5 +525,18 @@ test "adding a ceiling or caps never improves a printed verdict" (seed: u32) wit
     for one in [printed_ranks(" --ceiling ceiling"), printed_ranks(" --caps caps")] {
       for at, best in plain { expect both[at] <= one[at] <= best }
     }
+  })
+}
+
+test "a large invented caseload has every kind of difference, and each is right" with scenarios {
+  office = invented.office(1, 600, each(Uses.all))
+  expected = by_hand.summary(office, compares: true)
+  for words in [" +$", " -$", " $0.00\n", "0           -\n", "-           -\n"] {
+    expect expected.contains(words)
+  }
+
+  with_office(office, () => {
+    expect run_command("limits applicants{office.flags()} --compare")
+      == CommandResult { stdout: expected }
   })
 }

@@ -16,6 +16,16 @@ fn dollars(cents: i128) -> Text {
   "${whole}.{Int(cents % 100).zero_pad(2)}"
 }
 
+fn signed_dollars(cents: i128) -> Text {
+  if cents > 0 {
+    "+{dollars(cents)}"
+  } else if cents < 0 {
+    "-{dollars(-cents)}"
+  } else {
+    dollars(0)
+  }
+}
+
 fn monthly_cents(yearly_cents: i128) -> i128 {
   // Rounding up makes the figure exceed a monthly limit just when the exact amount does.
   claim every limit: Natural { (result > limit) == (yearly_cents > limit * 12) }
@@ -47,12 +57,31 @@ fn comparison_cells(comparison: Comparison) -> List<Text> {
   cells
 }
 
+// How far a row's monthly income is above the old screener's, if each is one amount.
+fn difference(countable: Range, old_income: i128?) -> i128? {
+  if countable.high != countable.low { return none }
+
+  monthly_cents(countable.low) - try old_income
+}
+
+fn difference_cells(countable: Range, old_income: i128?) -> List<Text> {
+  [
+    old_income.map(cents => dollars(cents)) else "-",
+    difference(countable, old_income).map(cents => signed_dollars(cents)) else "-",
+  ]
+}
+
 // A household whose size is uncertain has a row for each size.
-fn results_table(results: [Screened], policy: Policy) -> Text {
+fn results_table(results: [Screened], policy: Policy, shows_differences: Bool) -> Text {
   var rows: List<List<Text>> = [["ID", "Name", "Old", "New", "Size", "Monthly income", "Limit"]]
   var alignments: List<unicode.Align> = [:left, :left, :left, :left, :right, :right, :right]
   if policy.ceilings is not none {
     rows[0].append(["Gross income", "Ceiling"])
+    alignments.append([:right, :right])
+  }
+
+  if shows_differences {
+    rows[0].append(["Old income", "Difference"])
     alignments.append([:right, :right])
   }
 
@@ -67,7 +96,12 @@ fn results_table(results: [Screened], policy: Policy) -> Text {
 
     for at, comparison in screened.comparisons {
       start: List<Text> = if at == 0 { who } else { ["", "", "", ""] }
-      rows.push(start + comparison_cells(comparison))
+      var row = start + comparison_cells(comparison)
+      if shows_differences {
+        row.append(difference_cells(comparison.countable, screened.old_figures?.income))
+      }
+
+      rows.push(row)
     }
   }
 
@@ -134,8 +168,8 @@ fn what_to_ask(screened: Screened) -> Text {
   paragraph(lines)
 }
 
-pub fn summary(results: [Screened], policy: Policy) -> Text {
-  var sections: List<Text> = [results_table(results, policy), tally(results)]
+pub fn summary(results: [Screened], policy: Policy, shows_differences: Bool = false) -> Text {
+  var sections: List<Text> = [results_table(results, policy, shows_differences), tally(results)]
   for screened in results {
     if screened.verdict == :undecided { sections.push(what_to_ask(screened)) }
   }

@@ -36,3 +36,16 @@ test "a name can't add lines or escapes to the report" {
   text = summary([screened(case)], office)
   expect not text.contains("\u{1b}") and not text.contains("Ann\n")
 }
+
+test "a difference has a sign, unless it's zero" {
+  expect signed_dollars(1) == "+$0.01"
+  expect signed_dollars(-125_005) == "-$1,250.05"
+  expect signed_dollars(0) == "$0.00"
+}
+
+test "a difference is taken from the rounded figure, and never from a range" {
+  expect difference_cells(Range { low: 1201, high: 1201 }, 100) == ["$1.00", "+$0.01"]
+
+  // This is printed as "$1.01 to $1.01".
+  expect difference_cells(Range { low: 1201, high: 1202 }, 100) == ["$1.00", "-"]
+}
