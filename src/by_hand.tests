@@ -338,6 +338,19 @@ fn compared(applicant: Applicant, monthly_income: Str) -> List<Text> {
   [dollars(before), "{sign}{dollars((now - before).abs())}"]
 }
 
+// Reads the last column of the table's rows. An extra row belongs to the applicant above it.
+fn largest_line(rows: [List<Text>]) -> Text {
+  var who = "", moves = List<(Int, Text)>()
+  for row in rows {
+    if row[0] != "" { who = "{row[0]} {row[1]}" }
+    cell = row[row.size - 1]
+    if cents_in(cell) is some(cents) and cents != 0 { moves.push((cents, "{who}, {cell}")) }
+  }
+
+  named = moves.sorted_by(move => -move.0.abs()).first()?.1 else "none"
+  "Largest difference: {named}.\n"
+}
+
 pub fn summary(office: Office, compares: Bool = false) -> Text {
   var cells: List<List<Text>> = [["ID", "Name", "Old", "New", "Size", "Monthly income", "Limit"]]
   if office.ceiling is not none { cells[0].append(["Gross income", "Ceiling"]) }
@@ -367,8 +380,11 @@ pub fn summary(office: Office, compares: Bool = false) -> Text {
     now => "{changes.count(each => each == now)} to {now}"
   )
   sides = List.filled_by(cells[0].size, at => if at < 4 { unicode.Align.left } else { :right })
+  largest = if compares { largest_line(cells[1..]) } else { "" }
   unicode.format_table(cells, sides)
-    + "\n* Changed for {changes.size} of {office.applicants.size}: {counts.join(", ")}.\n{to_ask}"
+    + "\n* Changed for {changes.size} of {office.applicants.size}: {counts.join(", ")}.\n"
+    + largest
+    + to_ask
 }
 
 fn amount_lines(blanks: [Blank], kind: Kind, person: Int?) -> Text {

@@ -114,6 +114,28 @@ fn tally(results: [Screened]) -> Text {
   "* Changed for {changed.size} of {results.size}: {counts.join(", ")}.\n"
 }
 
+// A difference in the table, and the position of the applicant whose row it's on.
+data Moved { applicant: Size, cents: i128 }
+
+// In a tie it's the first. It's none if no income moved.
+fn largest_difference(results: [Screened]) -> Moved? {
+  var largest: Moved? = none
+  for applicant, screened in results {
+    for comparison in screened.comparisons {
+      cents = difference(comparison.countable, screened.old_figures?.income) else continue
+      if cents.abs() > (largest?.cents else 0).abs() { largest = Moved { applicant, cents } }
+    }
+  }
+
+  largest
+}
+
+fn largest_difference_line(results: [Screened]) -> Text {
+  largest = largest_difference(results) else return "Largest difference: none.\n"
+  case = results[largest.applicant].case
+  paragraph(["Largest difference: {case.id} {case.name}, {signed_dollars(largest.cents)}."])
+}
+
 // What a fact is called, and the entry whose amount it is. Only nights have no entry.
 fn subject(case: Case, fact: Fact) -> (Text, Entry?) {
   match fact {
@@ -169,7 +191,10 @@ fn what_to_ask(screened: Screened) -> Text {
 }
 
 pub fn summary(results: [Screened], policy: Policy, shows_differences: Bool = false) -> Text {
-  var sections: List<Text> = [results_table(results, policy, shows_differences), tally(results)]
+  var totals = tally(results)
+  if shows_differences { totals.add(largest_difference_line(results)) }
+
+  var sections: List<Text> = [results_table(results, policy, shows_differences), totals]
   for screened in results {
     if screened.verdict == :undecided { sections.push(what_to_ask(screened)) }
   }

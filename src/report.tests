@@ -49,3 +49,9 @@ test "a difference is taken from the rounded figure, and never from a range" {
   // This is printed as "$1.01 to $1.01".
   expect difference_cells(Range { low: 1201, high: 1202 }, 100) == ["$1.00", "-"]
 }
+
+test "the name that has the largest difference can't add lines or escapes" {
+  case = Case { ..applicant([monthly(between(5, 5))]), id: "1\r", name: "Ann\n\u{1b}[2J" }
+  expect largest_difference_line([screened(case)])
+    == "Largest difference: 1\u{fffd} Ann\u{fffd}\u{fffd}[2J, +$0.05.\n"
+}
