@@ -330,7 +330,8 @@ fn cents_in(cell: Str) -> Int? {
 
 // The old income, and what's left when it's taken from the monthly income, as both are printed.
 fn compared(applicant: Applicant, monthly_income: Str) -> List<Text> {
-  if applicant.people.any(person => person.opposing_party == true) { return ["-", "-"] }
+  opponents = applicant.people.filter(person => person.opposing_party == true)
+  if opponents.any(person => person.nights != :exactly(0)) { return ["-", "-"] }
 
   before = old_figures(applicant).1
   now = cents_in(monthly_income) else return [dollars(before), "-"]

@@ -743,3 +743,41 @@ test "--compare changes nothing of --explain" with scenarios {
     """
   expect_report(applicants, "--compare --explain A2", printed)
 }
+
+// The old screener counts Rex, though he may have no income, and Vic, whose nights are a range. It
+// leaves out Sid. Each applicant's own pay is too much for it, so its verdicts stay the same.
+test "the old income is withheld just when the old screener counts an opposing party"
+    with scenarios {
+  theirs = each(`[]`, `null`, `[{"source": "salary", "amount": 64000, "per": "year"}]`)
+  applicants = `
+    [
+      {"id": "G1", "name": "Cora Vale", "deductions": [],
+       "people": [
+         {"name": "Rex Vale", "relationship": "partner", "nights": 365, "opposing_party": true,
+          "income": THEIRS}],
+       "income": [{"source": "wages", "amount": 900, "per": "week"}]},
+      {"id": "G2", "name": "Kay Moss", "deductions": [],
+       "people": [
+         {"name": "Sid Moss", "relationship": "partner", "nights": 0, "opposing_party": true,
+          "income": THEIRS}],
+       "income": [{"source": "wages", "amount": 600, "per": "week"}]},
+      {"id": "G3", "name": "Nia Holt", "deductions": [],
+       "people": [
+         {"name": "Al Reed", "relationship": "other", "nights": 0, "opposing_party": true,
+          "income": THEIRS},
+         {"name": "Vic Holt", "relationship": "partner", "nights": {"low": 0, "high": 0},
+          "opposing_party": true, "income": THEIRS}],
+       "income": [{"source": "wages", "amount": 900, "per": "week"}]}
+    ]
+    `
+  printed = """
+    ID  Name       Old         New         Size  Monthly income      Limit  Old income  Difference
+    G1  Cora Vale  ineligible  ineligible     1       $3,900.00  $1,650.00           -           -
+    G2  Kay Moss   ineligible  ineligible     1       $2,600.00  $1,650.00   $2,400.00    +$200.00
+    G3  Nia Holt   ineligible  ineligible     1       $3,900.00  $1,650.00           -           -
+
+    * Changed for 0 of 3: 0 to eligible, 0 to ineligible, 0 to undecided.
+    Largest difference: G2 Kay Moss, +$200.00.
+    """
+  expect_report(applicants.replace("THEIRS", theirs), "--compare", printed)
+}

@@ -53,7 +53,12 @@ def monthly_caps(caps_csv, kinds):
     return [caps.get(kind) for kind in kinds]
 
 
+def screen_one(applicant, limits):
+    old = screener.screen(applicant, limits)
+    counts_opposing_party = any(member.get("opposing_party") for member in screener.household(applicant))
+    return OldResult(old.is_eligible, old.household_size, counts_opposing_party, old.income, checked(old.limit))
+
+
 def screen_all(limits_csv, applicants_json):
     limits = read_limits(limits_csv)
-    results = [screener.screen(applicant, limits) for applicant in screener.read_applicants(applicants_json)]
-    return [OldResult(old.is_eligible, old.household_size, old.income, checked(old.limit)) for old in results]
+    return [screen_one(applicant, limits) for applicant in screener.read_applicants(applicants_json)]

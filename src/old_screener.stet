@@ -3,7 +3,13 @@
 import ./case { Natural }
 
 // What the old screener made of one applicant. Its amounts are cents for a month of four weeks.
-pub data OldResult { is_eligible: Bool, household_size: Size, income: i128, limit: Natural }
+pub data OldResult {
+  is_eligible: Bool,
+  household_size: Size,
+  counts_opposing_party: Bool,  // Whether one is in its household, with any income or none.
+  income: i128,
+  limit: Natural,
+}
 
 // One of the office's tables can't be used.
 pub data BadLimits { message: Text }

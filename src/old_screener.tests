@@ -53,17 +53,36 @@ test "the old screener takes a blank as zero, and a range as its middle" {
   expect old_income(`{"payments": [100, null], "weeks": 4}`) == 10_000
   expect old_income(`{"amount": {"low": 100, "high": 200}, "per": "month"}`) == 15_000
   expect old_income(`{"amount": {"low": 100}, "per": "month"}`) == 10_000
-  expect screen_one(`"people": []`)
-    == OldResult { is_eligible: true, household_size: 1, income: 0, limit: 160_000 }
+  expect screen_one(`"people": []`) == OldResult {
+    is_eligible: true,
+    household_size: 1,
+    counts_opposing_party: false,
+    income: 0,
+    limit: 160_000,
+  }
 }
 
 test "the old screener counts everyone who stays in the home, and deducts nothing" {
   fields = `"deductions": [{"amount": 900, "per": "month"}], "people": [`
     + `{"nights": 0, "income": [{"amount": 7, "per": "month"}]},`
     + `{"nights": 1, "opposing_party": true, "income": [{"amount": 2200.51, "per": "month"}]}]`
-  expect screen_one(fields)
-    == OldResult { is_eligible: false, household_size: 2, income: 220_051, limit: 220_050 }
+  expect screen_one(fields) == OldResult {
+    is_eligible: false,
+    household_size: 2,
+    counts_opposing_party: true,
+    income: 220_051,
+    limit: 220_050,
+  }
+
   expect screen_one(fields.replace("2200.51", "2200.50")).is_eligible
+}
+
+test "the old screener leaves out an opposing party only if their nights are the plain number 0" {
+  (nights, is_counted) = each(("0", false), ("1", true), ("null", true), (`{"high": 0}`, true))
+  theirs = `"opposing_party": true, "income": [{"amount": 7, "per": "month"}]`
+  before = screen_one(`"people": [{"nights": ` + nights + ", " + theirs + "}]")
+  expect before.counts_opposing_party == is_counted
+  expect before.income == if is_counted { 700 } else { 0 }
 }
 
 test "an income too large for 64 bits comes back whole" {

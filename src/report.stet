@@ -98,7 +98,7 @@ fn results_table(results: [Screened], policy: Policy, shows_differences: Bool) -
       start: List<Text> = if at == 0 { who } else { ["", "", "", ""] }
       var row = start + comparison_cells(comparison)
       if shows_differences {
-        row.append(difference_cells(comparison.countable, screened.old_figures?.income))
+        row.append(difference_cells(comparison.countable, screened.old_income))
       }
 
       rows.push(row)
@@ -122,7 +122,7 @@ fn largest_difference(results: [Screened]) -> Moved? {
   var largest: Moved? = none
   for applicant, screened in results {
     for comparison in screened.comparisons {
-      cents = difference(comparison.countable, screened.old_figures?.income) else continue
+      cents = difference(comparison.countable, screened.old_income) else continue
       if cents.abs() > (largest?.cents else 0).abs() { largest = Moved { applicant, cents } }
     }
   }

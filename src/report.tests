@@ -3,8 +3,15 @@ import ./builders { applicant, between, monthly, partner }
 const office = Policy([1000, 1500])
 
 fn screened(take case: Case) -> Screened {
-  before = OldResult { is_eligible: true, household_size: 1, income: 0, limit: 1000 }
-  Screened(case, before, office)
+  before = OldResult {
+    is_eligible: true,
+    household_size: 1,
+    counts_opposing_party: false,
+    income: 0,
+    limit: 1000,
+  }
+
+  Screened(case, before, office).with_old_income(before)
 }
 
 test "dollars have commas and two places" {

@@ -17,6 +17,7 @@ pub type Screened {
   pub readonly old_verdict: Verdict,
   // The old screener adds in an opposing party's income, so this is none for such a case.
   pub readonly old_figures: OldResult?,
+  pub readonly old_income: i128?,  // This is none unless `with_old_income` has let it in.
   pub readonly verdict: Verdict,
   pub readonly comparisons: List<Comparison>,
   pub readonly to_ask: List<Question>,
@@ -83,10 +84,20 @@ pub fn Screened.new(take known: Case, before: OldResult, policy: Policy) -> Scre
     case,
     old_verdict: if before.is_eligible { :eligible } else { :ineligible },
     old_figures: if has_opponent { none } else { before },
+    old_income: none,
     verdict,
     comparisons,
     to_ask,
   }
+}
+
+// Adds the old screener's income for --compare, unless it could hold an opposing party's. That goes
+// by their nights and never by their income, or a figure's being there would say they have none.
+pub fn Screened.with_old_income(take self, before: OldResult) -> Screened {
+  opponent_may_stay =
+    @case.people.any(person => person.is_opposing_party and person.nights.high != 0)
+  is_withheld = opponent_may_stay or before.counts_opposing_party
+  Screened { ..self, old_income: if is_withheld { none } else { before.income } }
 }
 
 pub fn Screened.has_changed(self) -> Bool { @verdict != @old_verdict }
