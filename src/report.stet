@@ -7,7 +7,7 @@ import ./income { Range }
 import ./old_screener { OldResult }
 import ./policy { Caps, Policy }
 import ./questions { Fact, Question }
-import ./results { Screened }
+import ./results { Screened, opponent_may_stay }
 import ./screening { Comparison, Verdict }
 import ./truth { differ_only_in_opposing_income }
 
@@ -59,12 +59,26 @@ fn comparison_cells(comparison: Comparison) -> List<Text> {
 
 // How far a row's monthly income is above the old screener's, if each is one amount.
 fn difference(countable: Range, old_income: i128?) -> i128? {
+  claim (result is not none) == (old_income is not none and countable.high == countable.low)
+
   if countable.high != countable.low { return none }
 
   monthly_cents(countable.low) - try old_income
 }
 
 fn difference_cells(countable: Range, old_income: i128?) -> List<Text> {
+  claim result.size == 2
+
+  // The old income and the difference add up to just what's printed as the monthly income.
+  claim if old_income is some(before) and difference(countable, old_income) is some(moved) {
+    result[0] == dollars(before)
+      and result[1] == signed_dollars(moved)
+      and monthly_range(countable) == dollars(before + moved)
+  }
+
+  claim if difference(countable, old_income) is none { result[1] == "-" }
+  claim result[0] == if old_income is some(before) { dollars(before) } else { "-" }
+
   [
     old_income.map(cents => dollars(cents)) else "-",
     difference(countable, old_income).map(cents => signed_dollars(cents)) else "-",
@@ -117,8 +131,27 @@ fn tally(results: [Screened]) -> Text {
 // A difference in the table, and the position of the applicant whose row it's on.
 data Moved { applicant: Size, cents: i128 }
 
+// Whether none of an applicant's differences is more than `cents` from zero.
+spec fn moved_at_most(screened: Screened, cents: Int) -> Bool {
+  every row in screened.comparisons {
+    if difference(row.countable, screened.old_income) is some(moved) { -cents <= moved <= cents }
+  }
+}
+
 // In a tie it's the first. It's none if no income moved.
 fn largest_difference(results: [Screened]) -> Moved? {
+  claim every screened in results { moved_at_most(screened, (result?.cents else 0).abs()) }
+  claim if result is some(largest) {
+    largest.cents != 0
+      and results.get(largest.applicant) is some(named)
+      and (any row in named.comparisons {
+        difference(row.countable, named.old_income) == largest.cents
+      })
+      and every earlier in results[..largest.applicant] {
+        moved_at_most(earlier, largest.cents.abs() - 1)
+      }
+  }
+
   var largest: Moved? = none
   for applicant, screened in results {
     for comparison in screened.comparisons {
@@ -282,5 +315,29 @@ pub proof fn opposing_income_is_never_shown(
     from_a == from_b
       and working(from_a, policy) == working(from_b, policy)
       and summary([from_a], policy) == summary([from_b], policy)
+  }
+}
+
+// Nor does it change what --compare prints. If no opposing party stays a night, that takes the old
+// screener's word: where it says that it left them out, its figure doesn't depend on their income.
+pub proof fn opposing_income_is_never_compared(
+  a: Case,
+  b: Case,
+  old_a: OldResult,
+  old_b: OldResult,
+  policy: Policy,
+) {
+  require differ_only_in_opposing_income(a, b) and policy.limits.size > a.people.size
+  require any person in a.people { person.is_opposing_party }
+  require old_a.is_eligible == old_b.is_eligible
+  require opponent_may_stay(a)
+    or (old_a.counts_opposing_party and old_b.counts_opposing_party)
+    or old_a == old_b
+
+  claim if Screened(a, old_a, policy).with_old_income(old_a) returns from_a
+      and Screened(b, old_b, policy).with_old_income(old_b) returns from_b {
+    from_a == from_b
+      and working(from_a, policy) == working(from_b, policy)
+      and summary([from_a], policy, true) == summary([from_b], policy, true)
   }
 }

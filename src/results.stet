@@ -25,6 +25,11 @@ pub type Screened {
   claim every person in @case.people {
     if person.is_opposing_party { person.income.is_empty() and @old_figures is none }
   }
+  claim if opponent_may_stay(@case) { @old_income is none }
+
+pub spec fn opponent_may_stay(case: Case) -> Bool {
+  any person in case.people { person.is_opposing_party and person.nights.high != 0 }
+}
 
 fn without_opposing_income(take case: Case) -> Case {
   claim differ_only_in_opposing_income(old case, result)
@@ -94,9 +99,15 @@ pub fn Screened.new(take known: Case, before: OldResult, policy: Policy) -> Scre
 // Adds the old screener's income for --compare, unless it could hold an opposing party's. That goes
 // by their nights and never by their income, or a figure's being there would say they have none.
 pub fn Screened.with_old_income(take self, before: OldResult) -> Screened {
-  opponent_may_stay =
-    @case.people.any(person => person.is_opposing_party and person.nights.high != 0)
-  is_withheld = opponent_may_stay or before.counts_opposing_party
+  // No verdict, figure or question changes.
+  claim result == Screened { ..old self, old_income: result.old_income }
+
+  claim (result.old_income is none)
+    == (before.counts_opposing_party or opponent_may_stay(result.case))
+  claim if result.old_income is some(cents) { cents == before.income }
+
+  may_stay = @case.people.any(person => person.is_opposing_party and person.nights.high != 0)
+  is_withheld = may_stay or before.counts_opposing_party
   Screened { ..self, old_income: if is_withheld { none } else { before.income } }
 }
 
