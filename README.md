@@ -14,6 +14,7 @@ Building needs Python 3.11 or later and a C compiler. All that's in samples/ is 
     stet release -o out/screen
     out/screen samples/limits.csv samples/applicants.json
     out/screen samples/limits.csv samples/applicants.json --explain A7
+    out/screen samples/limits.csv samples/applicants.json --compare
     out/screen samples/limits.csv samples/applicants.json --ceiling samples/ceiling.csv --caps samples/caps.csv
 
 The first run prints [samples/report.txt](samples/report.txt), of which this is a part. A star marks
@@ -89,6 +90,28 @@ ceiling adds the columns `Gross income` and `Ceiling`, and `--explain A7` has th
       New: eligible
         household of 2, $2,100.00 to $2,153.34 against $2,230.00; gross $2,500.00 against a ceiling of $3,568.00
 
+## Comparing incomes
+**`--compare`** shows how far each income moved from the old screener's. It works with `--ceiling`
+and `--caps`, and changes nothing of `--explain`. This is a part of
+[samples/compared_report.txt](samples/compared_report.txt):
+
+    ID   Name         Old         New           Size          Monthly income      Limit  Old income  Difference
+    A2   Ben Marsh    eligible    ineligible *     1               $1,733.34  $1,650.00   $1,600.00    +$133.34
+    A3   Cora Vale    ineligible  eligible *       2               $1,950.00  $2,230.00           -           -
+    A4   Dev Rowan    eligible    undecided *      2       $1,500.00 or more  $2,230.00   $1,500.00           -
+    A9   Ines Lark    ineligible  eligible *       1               $1,100.00  $1,650.00   $3,900.00  -$2,800.00
+
+    * Changed for 8 of 10: 3 to eligible, 1 to ineligible, 4 to undecided.
+    Largest difference: A9 Ines Lark, -$2,800.00.
+
+`Difference` is the row's `Monthly income` less its `Old income`, both as printed. It's `-` unless
+the monthly income is one amount. The last line names the largest difference, up or down, and the
+first in a tie. It says `none` if no difference is shown but `$0.00`.
+
+**Both columns are `-` if the old screener counted an opposing party,** as it did for Cora Vale,
+since its figure could give their income away. It counts them unless their `nights` is the plain
+number 0. Such a row is never named as the largest.
+
 ## The rules
 - The household is the applicant, and each partner, child or dependent who stays 182 nights a year
   or more, unless they're the opposing party.
@@ -103,7 +126,7 @@ ceiling adds the columns `Gross income` and `Ceiling`, and `--explain A7` has th
 ## What's proved, and what's tested
 The proofs hold for any limits, with any ceiling and caps or none, and for runs that finish: none
 rules out a crash. Their terms are in src/form.stet, src/truth.stet, src/promises.stet and
-src/limiting.stet.
+src/limiting.stet, or beside the claims.
 
 **Reading the applicants**, for a file that's accepted and is nested at most 100 deep:
 - Someone's income, or the deductions, are read as having no top just when the file leaves out the
@@ -140,19 +163,29 @@ rounded down to a cent:
 figures for that case. Two cases as read that differ only in that income give the report the same
 data, so the same figures, questions, thresholds and `--explain`. The one exception is the *old*
 verdict, with the star and the tally that follow from it. That's one of the faults that the
-comparison shows.
+comparison shows. `--compare` adds the old income to that data, but never if an opposing party may
+stay a night, or if the old screener says that it counted one. That its figure otherwise holds none
+of their income is only tested.
+
+**`--compare`**, which is given an applicant's results once they're worked out:
+- Adding the old income to them changes no verdict, figure or question.
+- A row has a difference just when it has an old income and its monthly income is one amount. The old
+  income and the difference then add up to exactly the monthly income that's printed.
+- No difference is larger than the one that's picked as the largest, and no earlier applicant's is as
+  large. None is picked only if there's none but zero.
 
 These are only tested:
 - The rest of reading: the amounts, periods, nights and relationships, and which files are refused.
 - The Python module and its lookup, and that each applicant is paired with their own old result. The
   number and range of its answers are checked on every run.
 - Reading the ceiling and the caps, and that the options' files are the ones that are applied.
-- Putting the results in words, including which figure is printed where, and the numbering of entries
-  that share a name.
+- Putting the results in words, including which figure is printed where, how dollars and their signs
+  are written, and the numbering of entries that share a name.
 
 For those, the tests invent offices and applicants (src/invented.tests), run the whole command with
 the real Python module, and compare every line of the report and of `--explain` with one that's
 worked out separately (src/by_hand.tests). They also change the opposing parties' incomes in the
-file, and expect the same output. Each runs with either option, both and neither.
+file, and expect the same output. Each runs with a ceiling, caps, both and neither, and with and
+without `--compare`.
 
 Nothing can tell that two differently spelled names, such as "Rex Vale" and "R. Vale", are one person.

@@ -22,6 +22,7 @@ invented = json.loads((samples / "applicants.json").read_text())
 caseload = [dict(case, id=f"{case['id']}-{copy}") for copy in range(5000) for case in invented]
 assert "40000 of 50000: 15000 to eligible, 5000 to ineligible, 20000 to undecided" in screen(caseload)
 assert screen(caseload, *limited).count("eligible if at most $380.76 a week") == 5000
+assert "Largest difference: A9-0 Ines Lark, -$2,800.00.\n" in screen(caseload, "--compare")
 
 # There are 2^200 ways for this household to turn out, so they can't be tried one by one.
 children = [{"name": f"Child {n}", "relationship": "child", "income": []} for n in range(200)]

@@ -10,6 +10,9 @@ diff "$samples/report.txt" out
 "$PROGRAM" limits.csv applicants.json --ceiling ceiling.csv --caps caps.csv > out
 diff "$samples/limited_report.txt" out
 
+"$PROGRAM" limits.csv applicants.json --compare > out
+diff "$samples/compared_report.txt" out
+
 code=0
 "$PROGRAM" applicants.json applicants.json > out 2> err || code=$?
 test "$code" = 1
