@@ -129,26 +129,30 @@ rules out a crash. Their terms are in src/form.stet, src/truth.stet, src/promise
 src/limiting.stet, or beside the claims.
 
 **Reading the applicants**, for a file that's accepted and is nested at most 100 deep:
-- Someone's income, or the deductions, are read as having no top just when the file leaves out the
-  list, an amount, a payment or a range's `high`.
-- Every deduction that's listed has a kind. That it's the file's kind is only tested.
+- Someone's income, or the deductions, are taken as missing just when the file leaves out the list,
+  an amount, a payment or a range's `high`. Nothing bounds how large a missing amount may be.
+- Every deduction that's read from a list has a kind.
 - Everyone in `people` is kept, and is the opposing party just when the file marks them so.
-- No two names in a case have the same key. Which spellings share a key is only tested.
+- No two names in a case match. Which spellings match is only tested.
 
-**The verdict**, for every case as it was read, and with each irregular payment's yearly share
-rounded down to a cent:
+The rest is proved of each case as it was read, with each irregular payment's yearly share rounded
+down to a cent. An unknown total of income or deductions is taken to be whole cents a month, so an
+answer by the week or the year can fall between two thresholds that are a cent apart.
+
+**The verdict:**
 - It's eligible just when the applicant is within the limit however the open facts turn out, and
   ineligible just when they're over it however those turn out. So it's undecided only if it could go
   either way.
 - Nobody is called eligible while an income is missing for them or a possible member.
-- The true size, gross income and countable income are in one of the computed rows, and both ends of
-  each row could happen. Rounding a figure up to a month's cents never moves it across a limit or a
-  ceiling.
+- One of an applicant's rows has the true household size, and ranges that hold the true gross and
+  countable incomes. Both ends of every range could happen.
+- Rounding a monthly figure up to a cent never moves it across a limit or a ceiling.
 - Nobody is called eligible whose gross income could be over their ceiling, or who might be within the
   limit only by deducting more than a cap allows.
-- Ceilings that were read are refused just when one is below its limit.
-- Adding a ceiling or a cap, or lowering one, never improves a verdict. That includes turning unknown
-  deductions into four amounts.
+- The ceilings are refused just when one is below its limit, among the sizes that are looked up.
+  Those go only as far as the largest case in the file, counting everyone who's listed.
+- Adding a ceiling or a cap, or lowering one, never improves a verdict, even where the deductions are
+  unknown.
 
 **The questions**, before they're put in words:
 - An undecided case has at least one, and one for every open fact that could count. None is about
@@ -156,26 +160,28 @@ rounded down to a cent:
   reached its cap, and no answer about such a cost would decide the case.
 - If the true answer is among those named, the verdict named is the true one. Every answer that
   would decide the case is named, up to the largest amount that a file can hold.
-- A question that "settles it" names every possible answer. If every answer to some fact would
-  decide the case, some one way and some the other, its question settles it, and the first one does.
+- A question that "settles it" gives a verdict for every possible answer.
+- If every answer to some fact would decide an undecided case, its question is marked "settles it",
+  and a question with that mark comes first.
 
-**The opposing party's income** is dropped before a case is screened, along with the old screener's
-figures for that case. Two cases as read that differ only in that income give the report the same
-data, so the same figures, questions, thresholds and `--explain`. The one exception is the *old*
-verdict, with the star and the tally that follow from it. That's one of the faults that the
-comparison shows. `--compare` adds the old income to that data, but never if an opposing party may
-stay a night, or if the old screener says that it counted one. That its figure otherwise holds none
-of their income is only tested.
+**The opposing party's income:**
+- It changes no new verdict, figure, question or threshold, in the report or in `--explain`.
+- It can change the *old* verdict, and so the star and the tally. That's one of the faults that the
+  comparison shows.
+- `--explain` shows none of the old screener's figures for a case with an opposing party.
+- `--compare` shows no old income if an opposing party may stay a night, or if the old screener says
+  that it counted one. That the old income otherwise holds none of theirs is only tested.
 
-**`--compare`**, which is given an applicant's results once they're worked out:
-- Adding the old income to them changes no verdict, figure or question.
+**`--compare`:**
+- It changes no verdict, figure or question, before they're put in words.
 - A row has a difference just when it has an old income and its monthly income is one amount. The old
   income and the difference then add up to exactly the monthly income that's printed.
 - No difference is larger than the one that's picked as the largest, and no earlier applicant's is as
   large. None is picked only if there's none but zero.
 
 These are only tested:
-- The rest of reading: the amounts, periods, nights and relationships, and which files are refused.
+- The rest of reading: that each income, payment and deduction in the file is kept exactly once, that
+  the amounts, periods, kinds, nights and relationships are the file's, and which files are refused.
 - The Python module and its lookup, and that each applicant is paired with their own old result. The
   number and range of its answers are checked on every run.
 - Reading the ceiling and the caps, and that the options' files are the ones that are applied.
