@@ -1,5 +1,52 @@
 # Reviews
 
+## 2027-01-07, second review, at 1518701
+No new bug was found. The code is the same as in the review below, whose bug is still there. This
+one looked where that didn't. The examples use samples/limits.csv.
+
+### What was tried
+- Doing as the report says. For 6,000 random applicants, with a ceiling, caps, both and neither, each
+  threshold was typed back into the entry that its question names, and so was an answer far beyond
+  it. All 39,822 gave the promised verdict.
+- Shuffling those applicants, their people and their entries, and splitting the file in two. No
+  verdict changed.
+- The release build: moved, linked, on the PATH, with no environment, with other Python modules of the
+  same names nearby, and 16 runs at once. Each printed the sample report. Without its `.foreign`
+  folder it exits 2, and if its Python process is killed it exits 101 and prints no report.
+- 21 odd caps files, files given to the wrong option, ids that look like options, no applicants,
+  names in other scripts, and odd ways to write an opposing party's nights. No message about a
+  mistake in their income quoted it.
+- 200 uncertain members whose incomes are unknown too (0.1 s), and 2,000 ranged payments with 2,000
+  ranged costs under caps (0.9 s).
+
+### For the owner to decide
+Each of these was seen, and none breaks a rule that's written down. The first two can turn someone
+away with no warning.
+1. **A limits file that's mistyped or cut short is accepted, even if a larger household gets a lower
+   limit.** With `2,223` for `2,2230`, a parent and child on $1,000 a month are ineligible, while one
+   person on the same is eligible. If the file loses its last two bytes, `additional,580` becomes
+   `additional,58`, and five people on $3,800 go from eligible to ineligible. Should a limit that
+   falls as the size grows be refused? That would catch the first, but not the second.
+2. **An income that's entered twice counts twice.** Two identical entries, "job" at $900 every two
+   weeks, show as $3,900.00, and the report doesn't say that they're alike. They could be two real
+   jobs, but a repeated person or id is refused.
+3. **The largest difference can be for a household that may not exist.** Ann has $1,000 a month, and
+   her partner has $5,000 and stays 0 to 365 nights. `--compare` ends "Largest difference: 1 Ann,
+   -$5,000.00.", though if the partner is a member the old figure was exactly right. The ticket does
+   ask for the table's largest.
+4. **A field that's refused isn't named.** A `"phone"` on an applicant stops the run with
+   `"[0].*": isn't allowed here`. Weekly pay that also has `"weeks": 8` gets
+   `"[0].income[0].*": isn't allowed here`, though README.md lists each of its four fields.
+5. **`--explain` can seem not to add up, at the cent that decides.** With $400 a week and medical
+   costs of $999.97 a year, it shows $1,733.34 and $83.34, which leave just the limit, and then
+   "$1,650.01 against $1,650.00". Ineligible is right, since each figure is rounded up by itself.
+6. **Two questions can have the same name.** An unknown monthly source called "tips, payment 1",
+   beside irregular "tips" whose first payment is unknown, gives two questions about "Ann's tips,
+   payment 1", with different thresholds. A source typed as "job (entry 1 of 2)" can clash too.
+7. **A direction mark in a name is printed as U+FFFD, except in the table.** Hebrew and Arabic names
+   that are pasted in can hold one (U+200F). The questions, the largest difference and `--explain`
+   then show the name with a stray symbol.
+
 ## 2027-01-07, at 484a08b
 No wrong verdict, figure or threshold was found. There's one small bug, in wording. The examples use
 samples/limits.csv.
