@@ -781,3 +781,60 @@ test "the old income is withheld just when the old screener counts an opposing p
     """
   expect_report(applicants.replace("THEIRS", theirs), "--compare", printed)
 }
+
+// A file in which Ann has $1,000 a month, and lives with `people`.
+fn ann_with(people: Str) -> Text {
+  file = `
+    [{"id": "A1", "name": "Ann Reed", "people": [PEOPLE], "deductions": [],
+      "income": [{"source": "wages", "amount": 1000, "per": "month"}]}]
+    `
+  file.replace("PEOPLE", people)
+}
+
+const kit = `{"name": "Kit Reed", "relationship": "child", "nights": 365, "income": []}`
+
+test "a limit that falls is refused, however small the households are" with scenarios {
+  (rows, size) = each(
+    ("1,1650\n2,223\n3,2810\n4,3390\nadditional,580\n", 2),
+    ("1,1650.00\n2,2230.00\n3,281.00\n4,3390.00\nadditional,580.00\n", 3),
+    ("1,1650\n2,2230\n3,2229.99\n4,339\nadditional,580\n", 3),
+  )
+  with_samples(() => {
+    write_file("limits", by_size + rows)
+    write_file("applicants", each(ann_with(kit), ann_with(""), "[]"))
+    expect run_command("limits applicants")
+      == refused("limits: the limit for household size {size} is below the one for size {size - 1}")
+  })
+}
+
+test "a ceiling that falls is refused, though it's above every limit" with scenarios {
+  with_samples(() => {
+    write_file("limits", by_size + "1,1650.00\n2,1650.00\n3,2810.00\nadditional,0.00\n")
+    write_file("ceiling", by_size + "1,2640.00\n2,35680.00\n3,4496.00\nadditional,928.00\n")
+    write_file("applicants", ann_with(kit))
+    expect run_command("limits applicants --ceiling ceiling")
+      == refused("ceiling: the ceiling for household size 3 is below the one for size 2")
+  })
+}
+
+test "a ceiling below its limit is named before a fall in either table" with scenarios {
+  (limit, ceiling) = each(("22300", "3568.00"), ("2230", "356.80"), ("22300", "356.80"))
+  with_samples(() => {
+    write_file("limits", sample_limits.replace("2230", limit))
+    write_file("ceiling", office_ceiling.replace("3568.00", ceiling))
+    expect run_command("limits applicants --ceiling ceiling")
+      == refused("ceiling: the ceiling for household size 2 is below the limit")
+  })
+}
+
+test "a row that no household reaches is compared exactly, however large it is" with scenarios {
+  huge = "9".repeat(40)
+  with_samples(() => {
+    write_file("limits", sample_limits.replace("3390", huge))
+    expect run_command("limits applicants") == CommandResult { stdout: sample_report }
+
+    write_file("limits", sample_limits.replace("3390", "{huge}.01\n5,{huge}"))
+    expect run_command("limits applicants")
+      == refused("limits: the limit for household size 5 is below the one for size 4")
+  })
+}
