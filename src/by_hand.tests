@@ -138,6 +138,31 @@ fn BySize.amount(self, size: Int) -> Int {
 
 fn Office.limit(self, size: Int) -> Int { @limits.amount(size) }
 
+// The smallest size whose amount is below that of any smaller size, in the table or past it.
+fn BySize.fall(self) -> Text? {
+  for size in 2..@rows.size + 3 {
+    for smaller in 1..size {
+      if @amount(size) < @amount(smaller) {
+        return "household size {size} is below the one for size {size - 1}"
+      }
+    }
+  }
+
+  none
+}
+
+// Why the office's tables can't be used, if they can't.
+pub fn refusal(office: Office) -> Text? {
+  for size in 1..=1 + (office.applicants.map(each => each.people.size).max() else 0) {
+    if office.ceiling is some(ceiling) and ceiling.amount(size) < office.limit(size) {
+      return "ceiling: the ceiling for household size {size} is below the limit"
+    }
+  }
+
+  if office.limits.fall() is some(fall) { return "limits: the limit for {fall}" }
+  "ceiling: the ceiling for {try office.ceiling?.fall()}"
+}
+
 fn Office.countable(self, size: Int, gross: Int, deductions: Int) -> Int {
   if @ceiling is some(ceiling) and gross > ceiling.amount(size) * 12 { return gross }
   max(gross - deductions, 0)

@@ -1,7 +1,8 @@
 // These tests run the real main, and the real Python module, on a simulated machine.
+import random { Rng }
 import server/scenarios { CommandResult, run_command, write_file }
 import ./by_hand
-import ./invented { Office, Uses }
+import ./invented { BySize, Office, Uses }
 
 const sample_limits: Str = embed "../samples/limits.csv"
 const sample_applicants: Str = embed "../samples/applicants.json"
@@ -836,5 +837,30 @@ test "a row that no household reaches is compared exactly, however large it is" 
     write_file("limits", sample_limits.replace("3390", "{huge}.01\n5,{huge}"))
     expect run_command("limits applicants")
       == refused("limits: the limit for household size 5 is below the one for size 4")
+  })
+}
+
+// The amounts are a cent apart, so rows often tie, and a ceiling is sometimes below its limit.
+fn in_any_order(edit rng: Rng, least: Int) -> BySize {
+  rows = List.filled_by(1 + rng.below(7), _ => least + rng.below(4))
+  BySize { rows: if rng.chance(0.5) { rows.sorted() } else { rows }, additional: rng.below(3) }
+}
+
+test "applicants are screened just when no table falls and no ceiling is too low" (seed: u32)
+    with scenarios {
+  var rng = random.new(seed)
+  var office = invented.office(seed, rng.below(3), each(Uses.all))
+  office.limits = in_any_order(edit rng, 165_000)
+  if office.ceiling is not none { office.ceiling = in_any_order(edit rng, 165_002) }
+
+  with_office(office, () => {
+    options = "limits applicants{office.flags()}"
+    if by_hand.refusal(office) is some(message) {
+      for view in ["", " --compare", " --explain A0"] {
+        expect run_command(options + view) == refused(message)
+      }
+    } else {
+      expect run_command(options) == CommandResult { stdout: by_hand.summary(office) }
+    }
   })
 }
