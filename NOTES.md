@@ -28,6 +28,7 @@ Each holds with `--ceiling`, with `--caps`, with both and with neither, and with
    undecided than ineligible.
 10. `--compare` changes none of my verdicts, figures or questions.
 11. A difference that's shown is exactly my row's printed Monthly income less its printed Old income.
+12. Nobody is screened against a table that falls as the household grows.
 
 ## Other rules
 The owner has settled these eight:
@@ -58,6 +59,8 @@ And these came with the code:
 - A ceiling below the limit is looked for at each size from 1 to one more than the longest list of
   people, counting those who can't be members. The message names the smallest such size, and no
   line.
+- A table that falls is named by its first size that's below the one before, and the limits before
+  the ceiling. Any other mistake in a file is named ahead of it, as a ceiling below its limit is.
 - With `--caps`, unknown deductions become four amounts even if the file has no rows.
 - A cap applies to a year's total, so a yearly cost is spread over all twelve months' caps.
 - A field with an unknown name is refused, and so is an `opposing_party` that isn't true or false.

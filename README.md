@@ -37,7 +37,10 @@ A closed pipe ends it quietly with 141.
 
 ## The files
 **Limits** are a CSV of monthly dollars, as in [samples/limits.csv](samples/limits.csv): a row for
-each household size from 1, and then one for each `additional` person.
+each household size from 1, and then one for each `additional` person. A size's amount may equal
+the one before, but it's a mistake for it to be lower, even if no household is that large. The
+`additional` row isn't compared. **A wrong amount that doesn't make the table fall can't be caught,**
+such as `1,165` for `1,1650`, or `additional,58` for `additional,580`.
 
 **Applicants** are a JSON list, as in [samples/applicants.json](samples/applicants.json).
 
@@ -59,7 +62,8 @@ screener ignores both.
 
 **`--ceiling FILE`** gives a monthly ceiling for each household size, in the same form as the limits.
 If gross income, before deductions, is over the ceiling, nothing is deducted. Equal to it is within
-it. A ceiling below the limit is a mistake. This is [samples/ceiling.csv](samples/ceiling.csv):
+it. A ceiling below the limit is a mistake, and so is one below the ceiling of the size before. This
+is [samples/ceiling.csv](samples/ceiling.csv):
 
     household_size,monthly_limit
     1,2640
@@ -135,6 +139,9 @@ src/limiting.stet, or beside the claims.
 - Everyone in `people` is kept, and is the opposing party just when the file marks them so.
 - No two names in a case match. Which spellings match is only tested.
 
+**The tables:** nobody is screened until the limits, and any ceiling, have passed the check for a
+fall. That the check finds every fall is only tested, on tables that are drawn in any order.
+
 The rest is proved of each case as it was read, with each irregular payment's yearly share rounded
 down to a cent. An unknown total of income or deductions is taken to be whole cents a month, so an
 answer by the week or the year can fall between two thresholds that are a cent apart.
@@ -149,8 +156,8 @@ answer by the week or the year can fall between two thresholds that are a cent a
 - Rounding a monthly figure up to a cent never moves it across a limit or a ceiling.
 - Nobody is called eligible whose gross income could be over their ceiling, or who might be within the
   limit only by deducting more than a cap allows.
-- The ceilings are refused just when one is below its limit, among the sizes that are looked up.
-  Those go only as far as the largest case in the file, counting everyone who's listed.
+- The ceilings are refused as too low just when one is below its limit, among the sizes that are
+  looked up. Those go only as far as the largest case in the file, counting everyone who's listed.
 - Adding a ceiling or a cap, or lowering one, never improves a verdict, even where the deductions are
   unknown.
 

@@ -118,7 +118,7 @@ fn other(edit rng: Rng, name: Str) -> Other {
 
 // Some ceilings equal their limits, and the table may be a row longer than theirs.
 fn ceiling_above(edit rng: Rng, limits: BySize) -> BySize {
-  var rows = limits.rows.map(limit => limit + cents(edit rng, 50_000))
+  var rows = limits.rows.map(limit => limit + cents(edit rng, 50_000)).sorted()
   if rng.chance(0.5) {
     rows.push(rows[rows.size - 1] + limits.additional + cents(edit rng, 50_000))
   }
@@ -134,15 +134,13 @@ fn caps(edit rng: Rng) -> Map<Text, Int> {
   Map.of(capped, kind => (kind, cents(edit rng, 50_000)))
 }
 
-// The limits needn't rise, and the table may be shorter than a household. A seed gives the same
-// limits and applicants whatever the office uses.
+// No table falls, and one may be shorter than a household. A seed gives the same limits and
+// applicants whatever the office uses.
 pub fn office(seed: Int, applicants: Size, options: Uses = :neither) -> Office {
   var rng = random.new(seed)
+  rows = List.filled_by(1 + rng.below(4), at => 60_000 + at * 40_000 + cents(edit rng, 100_000))
   var made = Office {
-    limits: BySize {
-      rows: List.filled_by(1 + rng.below(4), at => 60_000 + at * 40_000 + cents(edit rng, 100_000)),
-      additional: cents(edit rng, 100_000),
-    },
+    limits: BySize { rows: rows.sorted(), additional: cents(edit rng, 100_000) },
     applicants: List.filled_by(applicants, number => Applicant {
       id: "A{number}",
       name: "Ann {number}",

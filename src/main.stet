@@ -58,6 +58,16 @@ fn look_up(name: Str, csv: Str, largest: Size) -> List<Natural> {
   amounts
 }
 
+// A fall is a typing mistake. Messages call the table `name`, and each of its amounts a `noun`.
+fn refuse_a_fall(name: Str, noun: Str, csv: Str) {
+  fall = OldScreener.first_fall(csv) catch e { fail Failure.bad_input("{name}: {e.message}") }
+  if fall is some(size) {
+    fail Failure.bad_input(
+      "{name}: the {noun} for household size {size} is below the one for size {size - 1}"
+    )
+  }
+}
+
 fn read_caps(csv: Str) -> Caps {
   kinds = DeductionKind.all
   amounts = OldScreener.monthly_caps(csv, kinds.map(kind => "{kind.name}")) catch e {
@@ -86,6 +96,10 @@ fn policy_for(cases: [Case], files: Files) -> Policy {
   }
 
   if files.caps is some(csv) { policy = policy.with_caps(read_caps(csv)) }
+
+  // These come last, so that a ceiling below its limit is named even if a table falls too.
+  refuse_a_fall("limits", "limit", files.limits)
+  if files.ceiling is some(csv) { refuse_a_fall("ceiling", "ceiling", csv) }
   policy
 }
 
@@ -112,6 +126,12 @@ fn explain(results: [Screened], policy: Policy, id: Str) -> Text {
 }
 
 fn run(options: Options) {
+  // Nobody is screened until the limits, and any ceiling, have been found not to fall.
+  claim before screen(files: used) {
+    OldScreener.first_fall(used.limits) returned none
+      and if used.ceiling is some(csv) { OldScreener.first_fall(csv) returned none } else { true }
+  }
+
   files = read_files(options)
   cases = intake.read_cases(files.applicants) catch e { fail Failure.bad_input("applicants: {e}") }
   policy = policy_for(cases, files)

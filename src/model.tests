@@ -15,7 +15,7 @@ data DrawnCost { kind: DeductionKind, entry: DrawnEntry }
 type FewCosts = List<DrawnCost> where it.size <= 3
 type FewPeople = List<DrawnPerson> where it.size <= 3
 
-// The limits are in no order, since nothing says that an office's have to rise.
+// The limits are in no order, since the verdicts don't rely on main's refusing a table that falls.
 pub data Drawn {
   own: DrawnEntry,
   people: FewPeople,

@@ -23,6 +23,14 @@ def monthly_limits(limits_csv, largest):
     return [checked(limits.lookup(size)) for size in range(1, largest + 1)]
 
 
+def first_fall(limits_csv):
+    rows = read_limits(limits_csv).by_size
+    for size, (before, amount) in enumerate(zip(rows, rows[1:]), start=2):
+        if amount < before:
+            return size
+    return None
+
+
 def read_cap(row, kind):
     line, _ = row
     try:

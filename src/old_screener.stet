@@ -18,6 +18,9 @@ pub port OldScreener {
   // Returns the monthly limits, in cents, for households of 1 to `largest` people, in that order.
   monthly_limits(limits_csv: Str, largest: Size) readonly -> List<Natural> fails BadLimits
 
+  // Returns the first household size whose row is below the row before, however long the table is.
+  first_fall(limits_csv: Str) readonly -> Size? fails BadLimits
+
   // Returns the monthly cap, in cents, of each of `kinds`, in order. The old screener knows nothing
   // of caps, but their rows and dollars are read as it reads the limits'.
   monthly_caps(caps_csv: Str, kinds: [Text]) readonly -> List<Natural?> fails BadLimits
