@@ -28,7 +28,8 @@ Each holds with `--ceiling`, with `--caps`, with both and with neither, and with
    undecided than ineligible.
 10. `--compare` changes none of my verdicts, figures or questions.
 11. A difference that's shown is exactly my row's printed Monthly income less its printed Old income.
-12. Nobody is screened against a table that falls as the household grows.
+12. Nobody is screened against a table that falls as the household grows, and no file that I name is
+    ignored.
 
 ## Other rules
 The owner has settled these eight:
@@ -61,6 +62,7 @@ And these came with the code:
   line.
 - A table that falls is named by its first size that's below the one before, and the limits before
   the ceiling. Any other mistake in a file is named ahead of it, as a ceiling below its limit is.
+- `--compare` may be given twice, which is the same as once.
 - With `--caps`, unknown deductions become four amounts even if the file has no rows.
 - A cap applies to a year's total, so a yearly cost is spread over all twelve months' caps.
 - A field with an unknown name is refused, and so is an `opposing_party` that isn't true or false.

@@ -33,7 +33,8 @@ a changed outcome. `--explain` shows how one applicant's figures were reached.
 A fact *settles it* if every answer decides the case, *may settle it* if only the answers shown do,
 and is otherwise *not enough alone*. The exit code is 0 whatever the verdicts are, 1 for a mistake in
 a file or an unknown id, 2 for a wrong option or a file that can't be read, and 3 if output was lost.
-A closed pipe ends it quietly with 141.
+A closed pipe ends it quietly with 141. It's wrong to give `--ceiling`, `--caps` or `--explain`
+twice, even with the same value.
 
 ## The files
 **Limits** are a CSV of monthly dollars, as in [samples/limits.csv](samples/limits.csv): a row for
@@ -191,7 +192,8 @@ These are only tested:
   the amounts, periods, kinds, nights and relationships are the file's, and which files are refused.
 - The Python module and its lookup, and that each applicant is paired with their own old result. The
   number and range of its answers are checked on every run.
-- Reading the ceiling and the caps, and that the options' files are the ones that are applied.
+- Reading the ceiling and the caps, that the options' files are the ones that are applied, and that
+  a repeated option is refused.
 - Putting the results in words, including which figure is printed where, how dollars and their signs
   are written, and the numbering of entries that share a name.
 

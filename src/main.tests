@@ -883,7 +883,7 @@ fn given_twice(option: Str) -> CommandResult {
   CommandResult { exit_code: 2, stderr: "screen: {option} was given twice (see --help)\n" }
 }
 
-test "no option may be given twice, with any value or spelling" with scenarios {
+test "no option that takes a value may be given twice, with any value or spelling" with scenarios {
   (option, value) = each(("--caps", "caps"), ("--ceiling", "ceiling"), ("--explain", "A1"))
   first = option + each(" ", "=") + value
   second = option + each(" ", "=") + each(value, "other")
@@ -896,8 +896,9 @@ test "no option may be given twice, with any value or spelling" with scenarios {
   })
 }
 
-test "--compare may not be given twice either" with scenarios {
+test "a second --compare replaces nothing, and changes nothing" with scenarios {
   with_samples(() => {
-    expect run_command("limits applicants --compare --compare") == given_twice("--compare")
+    expect run_command("limits applicants --compare --compare")
+      == run_command("limits applicants --compare")
   })
 }
