@@ -902,3 +902,32 @@ test "a second --compare replaces nothing, and changes nothing" with scenarios {
       == run_command("limits applicants --compare")
   })
 }
+
+test "--explain shows the old figures if the old screener left the opposing party out"
+    with scenarios {
+  rex = `
+    {"name": "Rex Reed", "relationship": "partner", "nights": 0, "opposing_party": true,
+     "income": [{"source": "salary", "amount": 5000, "per": "month"}]}
+    `
+  printed = """
+    A1 Ann Reed, in dollars a month
+      Ann Reed: the applicant
+        wages: $1,733.34
+      Rex Reed: not counted, as the opposing party
+      Kit Reed: in the household
+      New: ineligible
+        household of 2, $1,733.34 against $1,650.00
+      Old: eligible
+        household of 2, $1,600.00 against $1,650.00
+    """
+  with_samples(() => {
+    write_file("applicants", ann_with(rex))
+    expect run_command("limits applicants --explain A1").stdout
+      .ends_with("  Old: eligible\n    household of 1, $1,000.00 against $1,650.00\n")
+
+    weekly = ann_with("{rex}, {kit}").replace(`1000, "per": "month"`, `400, "per": "week"`)
+    write_file("applicants", weekly)
+    write_file("limits", by_size + "1,1650.00\n2,1650.00\n3,2810.00\nadditional,0.00\n")
+    expect run_command("limits applicants --explain A1") == CommandResult { stdout: "{printed}\n" }
+  })
+}
