@@ -239,6 +239,10 @@ fn old_figures(applicant: Applicant) -> (Int, Int) {
   (1 + staying.size, parts / (2 * 12 * 156))
 }
 
+fn old_counts_an_opponent(applicant: Applicant) -> Bool {
+  applicant.people.any(person => person.opposing_party == true and person.nights != :exactly(0))
+}
+
 fn old_verdict(office: Office, applicant: Applicant) -> Text {
   (size, income) = old_figures(applicant)
   if income <= office.limit(size) { "eligible" } else { "ineligible" }
@@ -355,8 +359,7 @@ fn cents_in(cell: Str) -> Int? {
 
 // The old income, and what's left when it's taken from the monthly income, as both are printed.
 fn compared(applicant: Applicant, monthly_income: Str) -> List<Text> {
-  opponents = applicant.people.filter(person => person.opposing_party == true)
-  if opponents.any(person => person.nights != :exactly(0)) { return ["-", "-"] }
+  if old_counts_an_opponent(applicant) { return ["-", "-"] }
 
   before = old_figures(applicant).1
   now = cents_in(monthly_income) else return [dollars(before), "-"]
@@ -445,7 +448,7 @@ pub fn working(office: Office, applicant: Applicant) -> Text {
 
   text.add("  Old: {old_verdict(office, applicant)}\n")
   (size, income) = old_figures(applicant)
-  if applicant.people.any(person => person.opposing_party == true) {
+  if old_counts_an_opponent(applicant) {
     text.add("    figures withheld, since it doesn't leave out the opposing party\n")
   } else {
     text.add("    household of {size}, {dollars(income)} against {dollars(office.limit(size))}\n")

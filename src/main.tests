@@ -1,5 +1,6 @@
 // These tests run the real main, and the real Python module, on a simulated machine.
 import random { Rng }
+import sim
 import server/scenarios { CommandResult, run_command, write_file }
 import ./by_hand
 import ./invented { BySize, Office, Uses }
@@ -929,5 +930,29 @@ test "--explain shows the old figures if the old screener left the opposing part
     write_file("applicants", weekly)
     write_file("limits", by_size + "1,1650.00\n2,1650.00\n3,2810.00\nadditional,0.00\n")
     expect run_command("limits applicants --explain A1") == CommandResult { stdout: "{printed}\n" }
+  })
+}
+
+// This reads one output against the other, so it holds whatever the rule for withholding is.
+test "--explain shows the old income just when --compare does, and the same one" (seed: u32)
+    with scenarios {
+  var office = invented.office(seed, 1, each(Uses.all))
+  for at, edit person in office.applicants[0].people {
+    if at == 0 { person.opposing_party = true }
+    person.nights = sim.one_of([:exactly(0), :exactly(0), :range(0, 0), person.nights])
+  }
+
+  with_office(office, () => {
+    options = "limits applicants{office.flags()}"
+    row = run_command("{options} --compare").stdout.lines()[1].words().list()
+    old_income = row[row.size - 2]
+    working = run_command("{options} --explain A0").stdout.lines()
+    at = working.find_where(line => line.starts_with("  Old: ")) else panic("it's there")
+    old_line = working[at + 1]
+    if old_income == "-" {
+      expect old_line == "    figures withheld, since it doesn't leave out the opposing party"
+    } else {
+      expect old_line.contains(", {old_income} against ")
+    }
   })
 }
