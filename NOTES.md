@@ -1,10 +1,7 @@
 # Notes
 
 ## Open questions
-- `--compare` was asked to show the old income on every row, but that figure can hold the opposing
-  party's income, which rule 4 keeps out of all that's printed. Rule 4 wins, so those rows show `-`,
-  and can't be the largest difference, though the old screener may be furthest off for them. Should
-  they show something else, such as the old figure without the opposing party?
+None.
 
 ## Rules that must always hold
 Each holds with `--ceiling`, with `--caps`, with both and with neither, and with `--compare` too.
@@ -30,12 +27,14 @@ Each holds with `--ceiling`, with `--caps`, with both and with neither, and with
 11. A difference that's shown is exactly my row's printed Monthly income less its printed Old income.
 12. Nobody is screened against a table that falls as the household grows, and no file that I name is
     ignored.
+13. `--explain` shows the old figures just when `--compare` shows the old income, and neither ever
+    shows a figure that holds an opposing party's income.
 
 ## Other rules
 The owner has settled these eight:
 - The old verdict doesn't leave out the opposing party. The old screener runs unchanged, so that the
   comparison shows whom it turned away. The report prints its verdict, but never a figure that holds
-  an opposing party's income.
+  an opposing party's income. Where it counted one, `--compare` shows `-`.
 - An opposing party doesn't count toward the household's size. That lowers the limit, so a person
   whose opposing spouse earns nothing can go from eligible to ineligible.
 - 182 nights a year make someone a member, so a child in an even custody split counts in both homes.
@@ -83,10 +82,8 @@ And these came with the code:
   the file's order, as in `medical costs (entry 2 of 2)`. A threshold is for that entry alone.
 - Nothing is asked about someone who can't be in the household, or about a deduction once the lowest
   amounts of its kind reach the cap. Every other open fact is listed, even if it can't help.
-- `--compare` withholds the old income whenever the old screener counts an opposing party, even one
-  with no income, since showing it only then would give that away. If every opposing party's nights
-  are the plain number 0, it holds none of their income, and is shown. `--explain` withholds the old
-  figures of any case with an opposing party.
+- The old figures are withheld whenever the old screener counts an opposing party, even one with no
+  income, since showing them only then would give that away.
 - A range whose ends round to the same cent is printed as a range, and has no difference.
 - Undecided counts as a changed outcome, since the old screener always decides.
 - The old screener takes a range of dollars as its middle, or its only end, and leaves out only a

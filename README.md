@@ -115,7 +115,8 @@ first in a tie. It says `none` if no difference is shown but `$0.00`.
 
 **Both columns are `-` if the old screener counted an opposing party,** as it did for Cora Vale,
 since its figure could give their income away. It counts them unless their `nights` is the plain
-number 0. Such a row is never named as the largest.
+number 0. Such a row is never named as the largest. `--explain` withholds the old figures in just
+the same cases.
 
 ## The rules
 - The household is the applicant, and each partner, child or dependent who stays 182 nights a year
@@ -176,12 +177,13 @@ answer by the week or the year can fall between two thresholds that are a cent a
 - It changes no new verdict, figure, question or threshold, in the report or in `--explain`.
 - It can change the *old* verdict, and so the star and the tally. That's one of the faults that the
   comparison shows.
-- `--explain` shows none of the old screener's figures for a case with an opposing party.
-- `--compare` shows no old income if an opposing party may stay a night, or if the old screener says
-  that it counted one. That the old income otherwise holds none of theirs is only tested.
+- The old screener's figures are withheld, from `--explain` and `--compare` alike, just when an
+  opposing party may stay a night or the old screener says that it counted one. That those figures
+  otherwise hold none of their income is only tested.
 
 **`--compare`:**
-- It changes no verdict, figure or question, before they're put in words.
+- It changes no verdict, figure or question, before they're put in words. Those follow from the case
+  and the office's tables alone.
 - A row has a difference just when it has an old income and its monthly income is one amount. The old
   income and the difference then add up to exactly the monthly income that's printed.
 - No difference is larger than the one that's picked as the largest, and no earlier applicant's is as

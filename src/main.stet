@@ -103,7 +103,7 @@ fn policy_for(cases: [Case], files: Files) -> Policy {
   policy
 }
 
-fn screen(take cases: List<Case>, policy: Policy, files: Files, compares: Bool) -> List<Screened> {
+fn screen(take cases: List<Case>, policy: Policy, files: Files) -> List<Screened> {
   old_results = OldScreener.screen_all(files.limits, files.applicants) catch e {
     fail Failure.bad_input("limits: {e.message}")
   }
@@ -111,10 +111,7 @@ fn screen(take cases: List<Case>, policy: Policy, files: Files, compares: Bool) 
   if old_results.size != cases.size { panic("the old screener answers for each applicant") }
 
   var results = List<Screened>()
-  for at, case in take cases {
-    screened = Screened(case, old_results[at], policy)
-    results.push(if compares { screened.with_old_income(old_results[at]) } else { screened })
-  }
+  for at, case in take cases { results.push(Screened(case, old_results[at], policy)) }
 
   results
 }
@@ -135,7 +132,7 @@ fn run(options: Options) {
   files = read_files(options)
   cases = intake.read_cases(files.applicants) catch e { fail Failure.bad_input("applicants: {e}") }
   policy = policy_for(cases, files)
-  results = screen(cases, policy, files, options.compare)
+  results = screen(cases, policy, files)
   output = if options.explain is some(id) {
     explain(results, policy, id)
   } else {

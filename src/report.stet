@@ -7,7 +7,7 @@ import ./income { Range }
 import ./old_screener { OldResult }
 import ./policy { Caps, Policy }
 import ./questions { Fact, Question }
-import ./results { Screened, opponent_may_stay }
+import ./results { Screened, differ_only_in_old_figures, opponent_may_stay }
 import ./screening { Comparison, Verdict }
 import ./truth { differ_only_in_opposing_income }
 
@@ -112,7 +112,7 @@ fn results_table(results: [Screened], policy: Policy, shows_differences: Bool) -
       start: List<Text> = if at == 0 { who } else { ["", "", "", ""] }
       var row = start + comparison_cells(comparison)
       if shows_differences {
-        row.append(difference_cells(comparison.countable, screened.old_income))
+        row.append(difference_cells(comparison.countable, screened.old_income()))
       }
 
       rows.push(row)
@@ -134,7 +134,7 @@ data Moved { applicant: Size, cents: i128 }
 // Whether none of an applicant's differences is more than `cents` from zero.
 spec fn moved_at_most(screened: Screened, cents: Int) -> Bool {
   every row in screened.comparisons {
-    if difference(row.countable, screened.old_income) is some(moved) { -cents <= moved <= cents }
+    if difference(row.countable, screened.old_income()) is some(moved) { -cents <= moved <= cents }
   }
 }
 
@@ -145,7 +145,7 @@ fn largest_difference(results: [Screened]) -> Moved? {
     largest.cents != 0
       and results.get(largest.applicant) is some(named)
       and (any row in named.comparisons {
-        difference(row.countable, named.old_income) == largest.cents
+        difference(row.countable, named.old_income()) == largest.cents
       })
       and every earlier in results[..largest.applicant] {
         moved_at_most(earlier, largest.cents.abs() - 1)
@@ -155,7 +155,7 @@ fn largest_difference(results: [Screened]) -> Moved? {
   var largest: Moved? = none
   for applicant, screened in results {
     for comparison in screened.comparisons {
-      cents = difference(comparison.countable, screened.old_income) else continue
+      cents = difference(comparison.countable, screened.old_income()) else continue
       if cents.abs() > (largest?.cents else 0).abs() { largest = Moved { applicant, cents } }
     }
   }
@@ -298,7 +298,7 @@ pub fn working(screened: Screened, policy: Policy) -> Text {
   paragraph(lines)
 }
 
-// The opposing party's income changes nothing that's printed, unless it changes the old verdict.
+// The opposing party's income changes nothing in the report, unless it changes the old verdict.
 // `old_a` and `old_b` are what the old screener makes of each case, so their figures may differ.
 pub proof fn opposing_income_is_never_shown(
   a: Case,
@@ -312,14 +312,38 @@ pub proof fn opposing_income_is_never_shown(
   require old_a.is_eligible == old_b.is_eligible
 
   claim if Screened(a, old_a, policy) returns from_a and Screened(b, old_b, policy) returns from_b {
-    from_a == from_b
-      and working(from_a, policy) == working(from_b, policy)
-      and summary([from_a], policy) == summary([from_b], policy)
+    differ_only_in_old_figures(from_a, from_b)
+  }
+
+  claim if Screened(a, old_a, policy) returns from_a
+      and Screened(b, old_b, policy) returns from_b
+      and summary([from_a], policy) returns x
+      and summary([from_b], policy) returns y {
+    x == y
+  }
+
+  if Screened(a, old_a, policy) returns from_a and Screened(b, old_b, policy) returns from_b {
+    summary_ignores_old_figures(from_a, from_b, policy)
   }
 }
 
-// Nor does it change what --compare prints. If no opposing party stays a night, that takes the old
-// screener's word: where it says that it left them out, its figure doesn't depend on their income.
+// Without --compare, the report has none of the old figures, whether or not they're withheld.
+proof fn summary_ignores_old_figures(a: Screened, b: Screened, policy: Policy) {
+  require differ_only_in_old_figures(a, b)
+
+  claim if summary([a], policy) returns x and summary([b], policy) returns y { x == y }
+
+  prove if tally([a]) returns x and tally([b]) returns y { x == y }
+  prove if what_to_ask(a) returns x and what_to_ask(b) returns y { x == y }
+  prove if results_table([a], policy, false) returns x
+      and results_table([b], policy, false) returns y {
+    x == y
+  }
+}
+
+// Nor does it change what --compare or --explain prints. If no opposing party stays a night, that
+// takes the old screener's word: where it says that it left them out, its figures don't depend on
+// their income.
 pub proof fn opposing_income_is_never_compared(
   a: Case,
   b: Case,
@@ -334,8 +358,7 @@ pub proof fn opposing_income_is_never_compared(
     or (old_a.counts_opposing_party and old_b.counts_opposing_party)
     or old_a == old_b
 
-  claim if Screened(a, old_a, policy).with_old_income(old_a) returns from_a
-      and Screened(b, old_b, policy).with_old_income(old_b) returns from_b {
+  claim if Screened(a, old_a, policy) returns from_a and Screened(b, old_b, policy) returns from_b {
     from_a == from_b
       and working(from_a, policy) == working(from_b, policy)
       and summary([from_a], policy, true) == summary([from_b], policy, true)

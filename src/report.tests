@@ -11,7 +11,7 @@ fn screened(take case: Case) -> Screened {
     limit: 1000,
   }
 
-  Screened(case, before, office).with_old_income(before)
+  Screened(case, before, office)
 }
 
 test "dollars have commas and two places" {

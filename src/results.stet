@@ -15,20 +15,27 @@ import ./truth {
 pub type Screened {
   pub readonly case: Case,
   pub readonly old_verdict: Verdict,
-  // The old screener adds in an opposing party's income, so this is none for such a case.
+  // This is none if they could hold an opposing party's income.
   pub readonly old_figures: OldResult?,
-  pub readonly old_income: i128?,  // This is none unless `with_old_income` has let it in.
   pub readonly verdict: Verdict,
   pub readonly comparisons: List<Comparison>,
   pub readonly to_ask: List<Question>,
 }
   claim every person in @case.people {
-    if person.is_opposing_party { person.income.is_empty() and @old_figures is none }
+    if person.is_opposing_party { person.income.is_empty() }
   }
-  claim if opponent_may_stay(@case) { @old_income is none }
+  claim if opponent_may_stay(@case) { @old_figures is none }
 
 pub spec fn opponent_may_stay(case: Case) -> Bool {
   any person in case.people { person.is_opposing_party and person.nights.high != 0 }
+}
+
+pub spec fn differ_only_in_old_figures(a: Screened, b: Screened) -> Bool {
+  a.case == b.case
+    and a.old_verdict == b.old_verdict
+    and a.verdict == b.verdict
+    and a.comparisons == b.comparisons
+    and a.to_ask == b.to_ask
 }
 
 fn without_opposing_income(take case: Case) -> Case {
@@ -79,36 +86,28 @@ pub fn Screened.new(take known: Case, before: OldResult, policy: Policy) -> Scre
   claim result.comparisons == screening.compare(result.case, policy)
   claim result.to_ask == questions.to_settle(result.case, policy)
   claim result.old_verdict == if before.is_eligible { :eligible } else { :ineligible }
+  claim (result.old_figures is none)
+    == (before.counts_opposing_party or opponent_may_stay(old known))
+  claim if result.old_figures is some(figures) { figures == before }
 
   case = without_opposing_income(itemized(known, policy))
-  has_opponent = case.people.any(person => person.is_opposing_party)
   verdict = screening.verdict(case, policy)
   comparisons = screening.compare(case, policy)
   to_ask = questions.to_settle(case, policy)
+
+  // This goes by their nights and never by their income, or a figure's being there would say that
+  // they have none.
+  may_stay = case.people.any(person => person.is_opposing_party and person.nights.high != 0)
   Screened {
     case,
     old_verdict: if before.is_eligible { :eligible } else { :ineligible },
-    old_figures: if has_opponent { none } else { before },
-    old_income: none,
+    old_figures: if may_stay or before.counts_opposing_party { none } else { before },
     verdict,
     comparisons,
     to_ask,
   }
 }
 
-// Adds the old screener's income for --compare, unless it could hold an opposing party's. That goes
-// by their nights and never by their income, or a figure's being there would say they have none.
-pub fn Screened.with_old_income(take self, before: OldResult) -> Screened {
-  // No verdict, figure or question changes.
-  claim result == Screened { ..old self, old_income: result.old_income }
-
-  claim (result.old_income is none)
-    == (before.counts_opposing_party or opponent_may_stay(result.case))
-  claim if result.old_income is some(cents) { cents == before.income }
-
-  may_stay = @case.people.any(person => person.is_opposing_party and person.nights.high != 0)
-  is_withheld = may_stay or before.counts_opposing_party
-  Screened { ..self, old_income: if is_withheld { none } else { before.income } }
-}
+pub fn Screened.old_income(self) -> i128? { @old_figures?.income }
 
 pub fn Screened.has_changed(self) -> Bool { @verdict != @old_verdict }
