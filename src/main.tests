@@ -956,3 +956,20 @@ test "--explain shows the old income just when --compare does, and the same one"
     }
   })
 }
+
+test "a refused field's message says what to mend" with scenarios {
+  (typed, mistyped, message) = each(
+    (`"id": "A1"`, `"id": "A1", "phone": "555-0100"`, `"[0].phone": isn't allowed here`),
+    (`"name": "Ann`, `"nmae": "Ann`, `"[0].nmae": isn't allowed here. Did you mean name?`),
+    (`"month"`, `"week", "weeks": 8`, `"[0].income[0]": mixes regular and irregular pay`),
+    (
+      `"nights": 365`,
+      `"nights": 365, "opposing_party": null`,
+      `"[0].people[0].opposing_party": must be true or false`,
+    ),
+  )
+  with_samples(() => {
+    write_file("applicants", ann_with(kit).replace(typed, mistyped))
+    expect run_command("limits applicants") == refused("applicants: {message}")
+  })
+}
