@@ -64,7 +64,11 @@ And these came with the code:
 - `--compare` may be given twice, which is the same as once.
 - With `--caps`, unknown deductions become four amounts even if the file has no rows.
 - A cap applies to a year's total, so a yearly cost is spread over all twelve months' caps.
-- A field with an unknown name is refused, and so is an `opposing_party` that isn't true or false.
+- A field with an unknown name is refused, and so is an `opposing_party` that isn't true or false,
+  even `null`. The message names the object's first unknown field, up to 100 bytes of it, and never
+  its value.
+- An income with `amount` or `per` beside `weeks` or `payments` is refused as mixing regular and
+  irregular pay, even if they're `null`, and ahead of any unknown field in it.
 - An id, a name or a source needs at least one character that shows.
 - Ids are unique, exactly as typed. So are the names within a case, ignoring capitals, characters
   that don't show and the style of a letter, and taking any run of spaces and signs as one space.

@@ -191,7 +191,8 @@ answer by the week or the year can fall between two thresholds that are a cent a
 
 These are only tested:
 - The rest of reading: that each income, payment and deduction in the file is kept exactly once, that
-  the amounts, periods, kinds, nights and relationships are the file's, and which files are refused.
+  the amounts, periods, kinds, nights and relationships are the file's, which files are refused, and
+  what the messages say.
 - The Python module and its lookup, and that each applicant is paired with their own old result. The
   number and range of its answers are checked on every run.
 - Reading the ceiling and the caps, that the options' files are the ones that are applied, and that

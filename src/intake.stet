@@ -124,7 +124,8 @@ fn read_person(node: Node) -> Person {
     name: read_words(node.at("name")),
     relationship: Relationship.from_name(node.at("relationship").text())
       else fail node.at("relationship").error("must be partner, child, dependent or other"),
-    is_opposing_party: opposing.value() is not :missing and opposing.bool(),
+    is_opposing_party: opposing.value() is not :missing
+      and (opposing.as_bool() else fail opposing.error("must be true or false")),
     nights: Estimate { low: nights.low, high: nights.high else most_nights },
     income: read_income(node.at("income")),
   }
@@ -178,6 +179,8 @@ fn is_regular(source: Node) -> Bool {
 fn read_source(node: Node) -> Text {
   if is_regular(node) {
     node.deny_unknown_names(["source", "amount", "per"])
+  } else if node.get("amount") is not none or node.get("per") is not none {
+    fail node.error("mixes regular and irregular pay")
   } else {
     node.deny_unknown_names(["source", "payments", "weeks"])
   }

@@ -130,7 +130,11 @@ fn run(options: Options) {
   }
 
   files = read_files(options)
-  cases = intake.read_cases(files.applicants) catch e { fail Failure.bad_input("applicants: {e}") }
+  cases = intake.read_cases(files.applicants) catch e {
+    // "{e}" hides an unknown field's name.
+    fail Failure.bad_input("applicants: {e.public_message()}")
+  }
+
   policy = policy_for(cases, files)
   results = screen(cases, policy, files)
   output = if options.explain is some(id) {
