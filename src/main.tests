@@ -1071,3 +1071,43 @@ test "an income is called mixed just when it has a field of each kind of pay" wi
     }
   })
 }
+
+const pasted_names = `
+  [
+    {"id": "A1\u200e", "name": "Dana Levi\u200f", "people": [], "deductions": [],
+     "income": [{"source": "wages", "amount": 400, "per": "week"}]},
+    {"id": "A2", "name": "Noor\u200f Aziz", "deductions": [],
+     "people": [
+       {"name": "\u061cOmar Aziz", "relationship": "partner", "nights": 365,
+        "income": [{"source": "shop\u200f", "amount": null, "per": "month"}]}],
+     "income": [{"source": "wages", "amount": 1500, "per": "month"}]}
+  ]
+  `
+
+test "a direction mark is left out of the questions and the largest difference" with scenarios {
+  printed = """
+    ID  Name       Old       New           Size     Monthly income      Limit  Old income  Difference
+    A1  Dana Levi  eligible  ineligible *     1          $1,733.34  $1,650.00   $1,600.00    +$133.34
+    A2  Noor Aziz  eligible  undecided *      2  $1,500.00 or more  $2,230.00   $1,500.00           -
+
+    * Changed for 2 of 2: 0 to eligible, 1 to ineligible, 1 to undecided.
+    Largest difference: A1 Dana Levi, +$133.34.
+
+    A2 Noor Aziz is undecided.
+      Settles it: Omar Aziz's shop
+        eligible if at most $730.00 a month
+        ineligible if at least $730.01 a month
+    """
+  expect_report(pasted_names, "--compare", printed)
+}
+
+test "--explain leaves a direction mark out, but needs the id just as it was typed" with scenarios {
+  with_samples(() => {
+    write_file("applicants", pasted_names)
+    expect run_command("limits applicants --explain A1") == refused("no applicant has the id A1")
+    expect run_command("limits applicants --explain A1\u{200e}").stdout
+      .starts_with("A1 Dana Levi, in dollars a month\n  Dana Levi: the applicant\n")
+    expect run_command("limits applicants --explain A2").stdout
+      .contains("  Omar Aziz: in the household\n    shop: unknown\n")
+  })
+}
