@@ -1,4 +1,5 @@
 import ./builders { applicant, between, monthly, partner }
+import ./case { Person }
 
 const office = Policy([1000, 1500])
 
@@ -61,4 +62,31 @@ test "the name that has the largest difference can't add lines or escapes" {
   case = Case { ..applicant([monthly(between(5, 5))]), id: "1\r", name: "Ann\n\u{1b}[2J" }
   expect largest_difference_line([screened(case)])
     == "Largest difference: 1\u{fffd} Ann\u{fffd}\u{fffd}[2J, +$0.05.\n"
+}
+
+// Everything that's printed of a case whose id, names and sources all have `typed` in them.
+fn all_printed(typed: Str) -> Text {
+  open = Entry { ..monthly(between(0, 2000)), label: "source <{typed}>" }
+  other = Person { ..partner([open]), name: "other <{typed}>" }
+  known = Case { ..applicant([monthly(between(5, 5))]), id: "id <{typed}>", name: "name <{typed}>" }
+  results = [screened(known), screened(Case { ..known, income: [open], people: [other] })]
+  summary(results, office, shows_differences: true) + working(results[1], office)
+}
+
+// A table's padding depends on how wide its cells are.
+fn without_spaces(text: Str) -> Text { text.replace(" ", "") }
+
+test "every character reads the same wherever it's printed, and only the direction marks vanish" {
+  plane = each(0..=16)
+  var typed = "", shown = ""
+  for code in plane * 0x10000..(plane + 1) * 0x10000 {
+    c = Char.of(u32(code)) else continue
+    typed.push_char(c)
+    if c is '\u{200e}' | '\u{200f}' | '\u{61c}' { continue }
+
+    shown.push_char(if c.is_unsafe_to_print() { '\u{fffd}' } else { c })
+  }
+
+  expect without_spaces(all_printed(typed))
+    == without_spaces(all_printed("HERE").replace("HERE", shown))
 }
