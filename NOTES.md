@@ -29,6 +29,7 @@ Each holds with `--ceiling`, with `--caps`, with both and with neither, and with
     ignored.
 13. `--explain` shows the old figures just when `--compare` shows the old income, and neither ever
     shows a figure that holds an opposing party's income.
+14. My name reads the same everywhere that it's printed.
 
 ## Other rules
 The owner has settled these eight:
@@ -70,6 +71,9 @@ And these came with the code:
 - An income with `amount` or `per` beside `weeks` or `payments` is refused as mixing regular and
   irregular pay, even if they're `null`, and ahead of any unknown field in it.
 - An id, a name or a source needs at least one character that shows.
+- The direction marks U+200E, U+200F and U+061C are left out of the report and of `--explain`. An id
+  that holds one is still matched as typed, so `--explain` needs the mark too. Other control
+  characters print as U+FFFD.
 - Ids are unique, exactly as typed. So are the names within a case, ignoring capitals, characters
   that don't show and the style of a letter, and taking any run of spaces and signs as one space.
   Otherwise the opposing party could be listed twice and counted once. Accents count, except those

@@ -198,7 +198,8 @@ These are only tested:
 - Reading the ceiling and the caps, that the options' files are the ones that are applied, and that
   a repeated option is refused.
 - Putting the results in words, including which figure is printed where, how dollars and their signs
-  are written, and the numbering of entries that share a name.
+  are written, the numbering of entries that share a name, and that a name reads the same
+  everywhere.
 
 For those, the tests invent offices and applicants (src/invented.tests), run the whole command with
 the real Python module, and compare every line of the report and of `--explain` with one that's

@@ -211,9 +211,14 @@ fn question_lines(case: Case, question: Question) -> List<Text> {
   lines
 }
 
+// The table leaves these three out, and a name has to read the same there and below it.
+fn without_direction_marks(line: Str) -> Text {
+  line.replace("\u{200e}", "").replace("\u{200f}", "").replace("\u{61c}", "")
+}
+
 // Names and labels come from a file, so they mustn't reach the terminal with control characters.
 fn paragraph(lines: [Text]) -> Text {
-  lines.map(line => "{printf.replace_control_chars(line)}\n").join("")
+  lines.map(line => "{printf.replace_control_chars(without_direction_marks(line))}\n").join("")
 }
 
 fn what_to_ask(screened: Screened) -> Text {
