@@ -177,9 +177,9 @@ answer by the week or the year can fall between two thresholds that are a cent a
 - It changes no new verdict, figure, question or threshold, in the report or in `--explain`.
 - It can change the *old* verdict, and so the star and the tally. That's one of the faults that the
   comparison shows.
-- The old screener's figures are withheld, from `--explain` and `--compare` alike, just when an
-  opposing party may stay a night or the old screener says that it counted one. That those figures
-  otherwise hold none of their income is only tested.
+- The old screener's figures are withheld from the code that words `--explain` and `--compare` just
+  when an opposing party may stay a night, or the old screener says that it counted one. That the
+  figures otherwise hold none of their income, and that both views then show them, is only tested.
 
 **`--compare`:**
 - It changes no verdict, figure or question, before they're put in words. Those follow from the case
@@ -201,8 +201,8 @@ These are only tested:
   are written, the numbering of entries that share a name, and that a name reads the same
   everywhere.
 
-For those, the tests invent offices and applicants (src/invented.tests), run the whole command with
-the real Python module, and compare every line of the report and of `--explain` with one that's
+For most of those, the tests invent offices and applicants (src/invented.tests), run the whole command
+with the real Python module, and compare every line of the report and of `--explain` with one that's
 worked out separately (src/by_hand.tests). They also change the opposing parties' incomes in the
 file, and expect the same output. Each runs with a ceiling, caps, both and neither, and with and
 without `--compare`.

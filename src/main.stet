@@ -129,6 +129,11 @@ fn run(options: Options) {
       and if used.ceiling is some(csv) { OldScreener.first_fall(csv) returned none } else { true }
   }
 
+  // The report is of just what `screen` returned, so --compare changes no verdict or figure.
+  claim before report.summary(printed) {
+    any screen returned found { found == printed }
+  }
+
   files = read_files(options)
   cases = intake.read_cases(files.applicants) catch e {
     // "{e}" hides an unknown field's name.
