@@ -34,7 +34,7 @@ A fact *settles it* if every answer decides the case, *may settle it* if only th
 and is otherwise *not enough alone*. The exit code is 0 whatever the verdicts are, 1 for a mistake in
 a file or an unknown id, 2 for a wrong option or a file that can't be read, and 3 if output was lost.
 A closed pipe ends it quietly with 141. It's wrong to give `--ceiling`, `--caps` or `--explain`
-twice, even with the same value.
+twice, even with the same value. A second `--compare` is the same as one.
 
 ## The files
 **Limits** are a CSV of monthly dollars, as in [samples/limits.csv](samples/limits.csv): a row for
@@ -120,10 +120,15 @@ the same cases.
 
 ## The rules
 - The household is the applicant, and each partner, child or dependent who stays 182 nights a year
-  or more, unless they're the opposing party.
-- Countable income is the household's income less the deductions that any ceiling and caps allow. A
-  year has 52 weeks and 12 months, and irregular pay is averaged over its weeks. Income equal to the
-  limit is eligible.
+  or more, unless they're the opposing party. So a child in an even custody split counts in both
+  homes. A member counts whole, with all of their income.
+- Countable income is the household's income less its deductions, which count in full unless a
+  ceiling or a cap limits them. Income equal to the limit is eligible.
+- A year has 52 weeks and 12 months, and irregular pay is averaged over the weeks that the caseworker
+  looked at.
+- **An income that's entered twice counts twice,** with no warning, since it could be two real jobs.
+- **People are known only by name.** If "Rex Vale" is the opposing party and is listed again,
+  unmarked, as "R. Vale", that's taken as another person, whose income counts.
 - If it's unclear who is in the household, each size that it could be is compared with its own limit
   and ceiling, on a row of its own. A verdict needs all the rows to agree.
 
@@ -206,5 +211,3 @@ with the real Python module, and compare every line of the report and of `--expl
 worked out separately (src/by_hand.tests). They also change the opposing parties' incomes in the
 file, and expect the same output. Each runs with a ceiling, caps, both and neither, and with and
 without `--compare`.
-
-Nothing can tell that two differently spelled names, such as "Rex Vale" and "R. Vale", are one person.
