@@ -1,4 +1,4 @@
-import ./builders { between, child, partner }
+import ./helpers { between, child, partner }
 
 test "shared custody counts from half of the year's nights" {
   expect child(Estimate.exactly(181)).membership() == :lives_elsewhere

@@ -1,4 +1,4 @@
-import ./builders { between, monthly }
+import ./helpers { between, monthly }
 import ./case { Estimate }
 
 fn cost(kind: DeductionKind, amount: Estimate) -> Entry { Entry { ..monthly(amount), kind } }

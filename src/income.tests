@@ -1,4 +1,4 @@
-import ./builders { between, earning, monthly }
+import ./helpers { between, earning, monthly }
 import ./case { Estimate }
 
 fn a_year_of(cents: Natural, period: Period) -> i128 {

@@ -1,10 +1,9 @@
-import ./builders { between }
+import ./helpers { ann_with, between }
 
-fn file_with(fields: Str) -> Text { `[{"id": "1", "name": "Ann", ` + fields + "}]" }
-fn with_income(entry: Str) -> Text { file_with(`"people": [], "income": [` + entry + "]") }
+fn with_income(entry: Str) -> Text { ann_with(income: "[{entry}]") }
 
 fn with_child(fields: Str) -> Text {
-  file_with(`"people": [{"name": "Kim", "relationship": "child"` + fields + "}]")
+  ann_with(people: `[{"name": "Kim", "relationship": "child"` + fields + "}]")
 }
 
 fn with_amount(amount: Str) -> Text {
@@ -34,13 +33,14 @@ test "no way of leaving out an amount reads as zero" {
 }
 
 test "a list that's left out is unknown, and only an empty one means none" {
-  unknown = read_cases(file_with(`"people": []` + each("", `, "income": null, "deductions": null`)))
+  left_out: Str? = each(none, "null")
+  unknown = read_cases(ann_with(income: left_out, deductions: left_out))
   expect unknown[0].income.map(entry => entry.amount) == [Estimate.unknown()]
   expect unknown[0].deductions.map(entry => entry.amount) == [Estimate.unknown()]
   expect read_child(each("", `, "income": null`)).income.map(entry => entry.amount)
     == [Estimate.unknown()]
 
-  nothing = read_cases(file_with(`"people": [], "income": [], "deductions": []`))
+  nothing = read_cases(ann_with(income: "[]", deductions: "[]"))
   expect nothing[0].income.is_empty() and nothing[0].deductions.is_empty()
 }
 
@@ -53,8 +53,7 @@ test "irregular pay is an entry for each payment" {
 }
 
 test "a deduction has a kind" {
-  source =
-    file_with(`"people": [], "deductions": [{"kind": "medical", "amount": 5, "per": "year"}]`)
+  source = ann_with(deductions: `[{"kind": "medical", "amount": 5, "per": "year"}]`)
   expect read_cases(source)[0].deductions == [
     Entry {
       label: "medical costs",
@@ -93,7 +92,7 @@ test "the opposing party can't be lost by a slip" {
 test "nobody is listed twice" {
   again = `}, {"name": " KIM", "relationship": "other", "opposing_party": true`
   expect refusal(with_child(again)) == "[0].people[1].name: is already listed in this case"
-  expect refusal(with_child("").replace("Kim", "ann"))
+  expect refusal(with_child("").replace("Kim", "ann reed"))
     == "[0].people[0].name: is already listed in this case"
 
   one = `{"id": "1", "name": "Ann", "people": []}`
@@ -103,7 +102,7 @@ test "nobody is listed twice" {
 fn with_names(opponent: Str, other: Str) -> Text {
   first = json.object().text("name", opponent).text("relationship", "partner")
   second = json.object().text("name", other).text("relationship", "partner")
-  file_with(`"people": [` + "{first.bool("opposing_party", true).finish()}, {second.finish()}]")
+  ann_with(people: "[{first.bool("opposing_party", true).finish()}, {second.finish()}]")
 }
 
 test "the opposing party can't be listed again under a name that reads the same" {
@@ -202,16 +201,16 @@ test "an entry that doesn't say what time it covers is refused" {
 }
 
 test "a case needs a name and a list of people" {
-  expect read_cases(`[{"id": "1", "name": "Ann"}]`) fails json.Error { path: "[0].people", .. }
-  expect refusal(`[{"id": "1", "name": " ", "people": []}]`) == "[0].name: can't be blank"
+  expect read_cases(ann_with(people: none)) fails json.Error { path: "[0].people", .. }
+  expect refusal(ann_with().replace("Ann Reed", " ")) == "[0].name: can't be blank"
 }
 
 test "an id that doesn't show is blank" {
-  expect refusal(`[{"id": "\u200b", "name": "Ann", "people": []}]`) == "[0].id: can't be blank"
+  expect refusal(ann_with().replace("A1", `\u200b`)) == "[0].id: can't be blank"
 }
 
 test "no id, name or source can be made of what doesn't show" {
-  field = each(`"1"`, `"Ann"`, `"Kim"`, `"pay"`)
+  field = each(`"A1"`, `"Ann Reed"`, `"Kim"`, `"pay"`)
   property = each("White_Space", "Control", "Default_Ignorable_Code_Point")
   file = with_child(`, "income": [{"source": "pay", "per": "week"}]`)
   expect exceptions(property, c => {
@@ -241,7 +240,7 @@ test "zeros after an amount change nothing, until it's too long, wherever it is"
     with_child(
       `, "opposing_party": true, "income": [{"source": "pay", "per": "week", "amount": AMOUNT}]`
     ),
-    file_with(`"people": [], "deductions": [{"kind": "medical", "per": "year", "amount": AMOUNT}]`),
+    ann_with(deductions: `[{"kind": "medical", "per": "year", "amount": AMOUNT}]`),
   )
   short = each("0.0", "412.5", "92233720368547758.07")
   size = each(24, 100, 101, 5000)

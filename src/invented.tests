@@ -39,6 +39,12 @@ pub data Office {
 // Which of the options that limit deductions an office uses.
 pub type Uses = neither | ceiling | caps | both
 
+// Its options on the command line, where each file is named after its option.
+pub fn Office.flags(self) -> Text {
+  ceiling = if @ceiling is none { "" } else { " --ceiling ceiling" }
+  if @caps is none { ceiling } else { "{ceiling} --caps caps" }
+}
+
 pub const kinds: List<Text> = ["child_support", "dependent_care", "medical", "work_expenses"]
 
 fn pick<T: Copy>(edit rng: Rng, choices: [T]) -> T { choices[rng.below(choices.size)] }

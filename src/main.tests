@@ -4,20 +4,11 @@ import random { Rng }
 import sim
 import server/scenarios { CommandResult, run_command, write_file }
 import ./by_hand
+import ./helpers {
+  ada, ann_with, ben, by_size, expect_report, kit, office_caps, office_ceiling, refused,
+  sample_applicants, sample_limits, sample_report, with_office, with_samples,
+}
 import ./invented { BySize, Office, Uses }
-
-const sample_limits: Str = embed "../samples/limits.csv"
-const sample_applicants: Str = embed "../samples/applicants.json"
-const sample_report: Str = embed "../samples/report.txt"
-
-fn with_samples(scene: fn()) {
-  files = [("limits", sample_limits), ("applicants", sample_applicants)]
-  scenarios.run(main, autostart: false, files: files.map(x => (x.0, x.1.bytes)), scene)
-}
-
-fn refused(message: Str) -> CommandResult {
-  CommandResult { exit_code: 1, stderr: "screen: {message}\n" }
-}
 
 test "the invented applicants are reported" with scenarios {
   with_samples(() => {
@@ -110,22 +101,6 @@ test "no figure that's printed depends on the opposing party's income" with scen
     write_file("richer", sample_applicants.replace("64000", "99000"))
     printed = run_command("limits applicants{options}")
     expect printed.exit_code == 0 and run_command("limits richer{options}") == printed
-  })
-}
-
-// The office's options, for the files that `with_office` writes.
-fn Office.flags(self) -> Text {
-  ceiling = if @ceiling is none { "" } else { " --ceiling ceiling" }
-  if @caps is none { ceiling } else { "{ceiling} --caps caps" }
-}
-
-fn with_office(office: Office, scene: fn()) {
-  with_samples(() => {
-    write_file("limits", office.limits.csv())
-    if office.ceiling is some(ceiling) { write_file("ceiling", ceiling.csv()) }
-    if office.caps is some(caps) { write_file("caps", invented.caps_csv(caps)) }
-    write_file("applicants", office.applicants_json())
-    scene()
   })
 }
 
@@ -235,19 +210,6 @@ test "whatever the case, nothing that's printed depends on the opposing party's 
       printed = run_command("limits applicants{options}")
       expect printed.exit_code == 0 and run_command("limits second{options}") == printed
     }
-  })
-}
-
-const by_size = "household_size,monthly_limit\n"
-const office_ceiling = by_size + "1,2640.00\n2,3568.00\n3,4496.00\n4,5424.00\nadditional,928.00\n"
-const office_caps = "kind,monthly_cap\ndependent_care,400.00\nwork_expenses,0.00\n"
-
-fn expect_report(applicants: Str, options: Str, printed: Str, caps: Str = office_caps) {
-  with_samples(() => {
-    write_file("applicants", applicants)
-    write_file("ceiling", office_ceiling)
-    write_file("caps", caps)
-    expect run_command("limits applicants {options}") == CommandResult { stdout: "{printed}\n" }
   })
 }
 
@@ -545,16 +507,11 @@ test "a large invented caseload has every kind of difference, and each is right"
 }
 
 test "--compare shows the old income and the difference, and names the largest" with scenarios {
-  applicants = `
-    [
-      {"id": "A1", "name": "Ada Quill", "people": [], "deductions": [],
-       "income": [{"source": "pension", "amount": 1200, "per": "month"}]},
-      {"id": "A2", "name": "Ben Marsh", "people": [], "deductions": [],
-       "income": [{"source": "wages", "amount": 400, "per": "week"}]},
-      {"id": "A3", "name": "Hana Frost", "people": [], "deductions": [],
-       "income": [{"source": "salary", "amount": 41000, "per": "year"}]}
-    ]
+  hana = `
+    {"id": "A3", "name": "Hana Frost", "people": [], "deductions": [],
+     "income": [{"source": "salary", "amount": 41000, "per": "year"}]}
     `
+  applicants = "[{ada}, {ben}, {hana}]"
   printed = """
     ID  Name        Old         New           Size  Monthly income      Limit  Old income  Difference
     A1  Ada Quill   eligible    eligible         1       $1,200.00  $1,650.00   $1,200.00       $0.00
@@ -569,24 +526,25 @@ test "--compare shows the old income and the difference, and names the largest" 
 
 test "only one amount has a difference, and the largest may be a fall that changes no outcome"
     with scenarios {
-  applicants = `
-    [
-      {"id": "A2", "name": "Ben Marsh", "people": [], "deductions": [],
-       "income": [{"source": "wages", "amount": 400, "per": "week"}]},
-      {"id": "B1", "name": "Ines Lark", "deductions": [],
-       "people": [
-         {"name": "Tom Reed", "relationship": "other", "nights": 365,
-          "income": [{"source": "wages", "amount": 1250, "per": "month"}]}],
-       "income": [{"source": "disability", "amount": 300, "per": "month"}]},
-      {"id": "B2", "name": "Jon Birch", "people": [], "deductions": [],
-       "income": [{"source": "deliveries", "amount": {"low": 350, "high": 450}, "per": "week"}]},
-      {"id": "B3", "name": "Dev Rowan", "deductions": [],
-       "people": [
-         {"name": "Sam Rowan", "relationship": "partner", "nights": 365,
-          "income": null}],
-       "income": [{"source": "wages", "amount": 750, "per": "half_month"}]}
-    ]
+  ines = `
+    {"id": "B1", "name": "Ines Lark", "deductions": [],
+     "people": [
+       {"name": "Tom Reed", "relationship": "other", "nights": 365,
+        "income": [{"source": "wages", "amount": 1250, "per": "month"}]}],
+     "income": [{"source": "disability", "amount": 300, "per": "month"}]}
     `
+  jon = `
+    {"id": "B2", "name": "Jon Birch", "people": [], "deductions": [],
+     "income": [{"source": "deliveries", "amount": {"low": 350, "high": 450}, "per": "week"}]}
+    `
+  dev = `
+    {"id": "B3", "name": "Dev Rowan", "deductions": [],
+     "people": [
+       {"name": "Sam Rowan", "relationship": "partner", "nights": 365,
+        "income": null}],
+     "income": [{"source": "wages", "amount": 750, "per": "half_month"}]}
+    `
+  applicants = "[{ben}, {ines}, {jon}, {dev}]"
   printed = """
     ID  Name       Old       New           Size          Monthly income      Limit  Old income  Difference
     A2  Ben Marsh  eligible  ineligible *     1               $1,733.34  $1,650.00   $1,600.00    +$133.34
@@ -611,17 +569,14 @@ test "only one amount has a difference, and the largest may be a fall that chang
 }
 
 test "each size of an uncertain household has its own difference" with scenarios {
-  applicants = `
-    [
-      {"id": "C1", "name": "Eli Thorn", "deductions": [],
-       "people": [
-         {"name": "Mia Thorn", "relationship": "child", "nights": {"low": 150, "high": 200},
-          "income": [{"source": "benefit", "amount": 60, "per": "month"}]}],
-       "income": [{"source": "wages", "amount": 500, "per": "week"}]},
-      {"id": "A2", "name": "Ben Marsh", "people": [], "deductions": [],
-       "income": [{"source": "wages", "amount": 400, "per": "week"}]}
-    ]
+  eli = `
+    {"id": "C1", "name": "Eli Thorn", "deductions": [],
+     "people": [
+       {"name": "Mia Thorn", "relationship": "child", "nights": {"low": 150, "high": 200},
+        "income": [{"source": "benefit", "amount": 60, "per": "month"}]}],
+     "income": [{"source": "wages", "amount": 500, "per": "week"}]}
     `
+  applicants = "[{eli}, {ben}]"
   printed = """
     ID  Name       Old       New           Size  Monthly income      Limit  Old income  Difference
     C1  Eli Thorn  eligible  undecided *      1       $2,166.67  $1,650.00   $2,060.00    +$106.67
@@ -692,14 +647,11 @@ test "of two differences that are as large, the first is named" with scenarios {
 }
 
 test "no difference is named if none is more than zero" with scenarios {
-  applicants = `
-    [
-      {"id": "A1", "name": "Ada Quill", "people": [], "deductions": [],
-       "income": [{"source": "pension", "amount": 1200, "per": "month"}]},
-      {"id": "F1", "name": "Nia Holt", "people": [], "deductions": [],
-       "income": null}
-    ]
+  nia = `
+    {"id": "F1", "name": "Nia Holt", "people": [], "deductions": [],
+     "income": null}
     `
+  applicants = "[{ada}, {nia}]"
   printed = """
     ID  Name       Old       New          Size  Monthly income      Limit  Old income  Difference
     A1  Ada Quill  eligible  eligible        1       $1,200.00  $1,650.00   $1,200.00       $0.00
@@ -727,14 +679,7 @@ test "the columns and the line of --compare are there with no applicants too" wi
 }
 
 test "--compare changes nothing of --explain" with scenarios {
-  applicants = `
-    [
-      {"id": "A1", "name": "Ada Quill", "people": [], "deductions": [],
-       "income": [{"source": "pension", "amount": 1200, "per": "month"}]},
-      {"id": "A2", "name": "Ben Marsh", "people": [], "deductions": [],
-       "income": [{"source": "wages", "amount": 400, "per": "week"}]}
-    ]
-    `
+  applicants = "[{ada}, {ben}]"
   printed = """
     A2 Ben Marsh, in dollars a month
       Ben Marsh: the applicant
@@ -785,17 +730,6 @@ test "the old income is withheld just when the old screener counts an opposing p
   expect_report(applicants.replace("THEIRS", theirs), "--compare", printed)
 }
 
-// A file in which Ann has $1,000 a month, and lives with `people`.
-fn ann_with(people: Str) -> Text {
-  file = `
-    [{"id": "A1", "name": "Ann Reed", "people": [PEOPLE], "deductions": [],
-      "income": [{"source": "wages", "amount": 1000, "per": "month"}]}]
-    `
-  file.replace("PEOPLE", people)
-}
-
-const kit = `{"name": "Kit Reed", "relationship": "child", "nights": 365, "income": []}`
-
 test "a limit that falls is refused, however small the households are" with scenarios {
   (rows, size) = each(
     ("1,1650\n2,223\n3,2810\n4,3390\nadditional,580\n", 2),
@@ -804,7 +738,7 @@ test "a limit that falls is refused, however small the households are" with scen
   )
   with_samples(() => {
     write_file("limits", by_size + rows)
-    write_file("applicants", each(ann_with(kit), ann_with(""), "[]"))
+    write_file("applicants", each(ann_with(people: "[{kit}]"), ann_with(), "[]"))
     expect run_command("limits applicants")
       == refused("limits: the limit for household size {size} is below the one for size {size - 1}")
   })
@@ -814,7 +748,7 @@ test "a ceiling that falls is refused, though it's above every limit" with scena
   with_samples(() => {
     write_file("limits", by_size + "1,1650.00\n2,1650.00\n3,2810.00\nadditional,0.00\n")
     write_file("ceiling", by_size + "1,2640.00\n2,35680.00\n3,4496.00\nadditional,928.00\n")
-    write_file("applicants", ann_with(kit))
+    write_file("applicants", ann_with(people: "[{kit}]"))
     expect run_command("limits applicants --ceiling ceiling")
       == refused("ceiling: the ceiling for household size 3 is below the one for size 2")
   })
@@ -868,12 +802,10 @@ test "applicants are screened just when no table falls and no ceiling is too low
 }
 
 test "a second file of caps doesn't replace the first" with scenarios {
-  costs = `"deductions": [{"kind": "medical", "amount": 900, "per": "month"}]`
+  income = `[{"source": "wages", "amount": 2400, "per": "month"}]`
+  costs = `[{"kind": "medical", "amount": 900, "per": "month"}]`
   with_samples(() => {
-    write_file(
-      "applicants",
-      ann_with("").replace("1000", "2400").replace(`"deductions": []`, costs),
-    )
+    write_file("applicants", ann_with(income: income, deductions: costs))
     write_file("caps", "kind,monthly_cap\nmedical,200.00\n")
     write_file("more", "kind,monthly_cap\nwork_expenses,0.00\n")
     expect run_command("limits applicants --caps caps").stdout.contains("ineligible  ineligible")
@@ -923,12 +855,12 @@ test "--explain shows the old figures if the old screener left the opposing part
         household of 2, $1,600.00 against $1,650.00
     """
   with_samples(() => {
-    write_file("applicants", ann_with(rex))
+    write_file("applicants", ann_with(people: "[{rex}]"))
     expect run_command("limits applicants --explain A1").stdout
       .ends_with("  Old: eligible\n    household of 1, $1,000.00 against $1,650.00\n")
 
-    weekly = ann_with("{rex}, {kit}").replace(`1000, "per": "month"`, `400, "per": "week"`)
-    write_file("applicants", weekly)
+    weekly = `[{"source": "wages", "amount": 400, "per": "week"}]`
+    write_file("applicants", ann_with(people: "[{rex}, {kit}]", income: weekly))
     write_file("limits", by_size + "1,1650.00\n2,1650.00\n3,2810.00\nadditional,0.00\n")
     expect run_command("limits applicants --explain A1") == CommandResult { stdout: "{printed}\n" }
   })
@@ -970,7 +902,7 @@ test "a refused field's message says what to mend" with scenarios {
     ),
   )
   with_samples(() => {
-    write_file("applicants", ann_with(kit).replace(typed, mistyped))
+    write_file("applicants", ann_with(people: "[{kit}]").replace(typed, mistyped))
     expect run_command("limits applicants") == refused("applicants: {message}")
   })
 }

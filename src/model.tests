@@ -1,5 +1,5 @@
 // Small generated cases, and a slow model that tries every way that their facts could turn out.
-import ./builders { applicant, between }
+import ./helpers { applicant, between }
 import ./case { Case, DeductionKind, Entry, Estimate, Natural, Period, Person, Relationship }
 import ./policy { Caps, Policy }
 import ./screening { Verdict }

@@ -1,11 +1,11 @@
 // These call the real Python module, and pin down its faults as well as its lookup.
+import ./helpers { ann_with }
+
 const limits = "household_size,monthly_limit\n1,1600\n2,2200.50\nadditional,500.25\n"
 
-fn screen_one(fields: Str) -> OldResult {
-  OldScreener.screen_all(limits, `[{"id": "1", "name": "Ann", ` + fields + "}]")[0]
-}
+fn old_result(file: Str) -> OldResult { OldScreener.screen_all(limits, file)[0] }
 
-fn old_income(entry: Str) -> i128 { screen_one(`"people": [], "income": [` + entry + "]").income }
+fn old_income(entry: Str) -> i128 { old_result(ann_with(income: "[{entry}]")).income }
 
 fn refusal(limits_csv: Str) -> Text {
   _ = OldScreener.monthly_limits(limits_csv, 2) catch e { return e.message }
@@ -53,7 +53,7 @@ test "the old screener takes a blank as zero, and a range as its middle" {
   expect old_income(`{"payments": [100, null], "weeks": 4}`) == 10_000
   expect old_income(`{"amount": {"low": 100, "high": 200}, "per": "month"}`) == 15_000
   expect old_income(`{"amount": {"low": 100}, "per": "month"}`) == 10_000
-  expect screen_one(`"people": []`) == OldResult {
+  expect old_result(ann_with(income: none, deductions: none)) == OldResult {
     is_eligible: true,
     household_size: 1,
     counts_opposing_party: false,
@@ -63,10 +63,12 @@ test "the old screener takes a blank as zero, and a range as its middle" {
 }
 
 test "the old screener counts everyone who stays in the home, and deducts nothing" {
-  fields = `"deductions": [{"amount": 900, "per": "month"}], "people": [`
-    + `{"nights": 0, "income": [{"amount": 7, "per": "month"}]},`
-    + `{"nights": 1, "opposing_party": true, "income": [{"amount": 2200.51, "per": "month"}]}]`
-  expect screen_one(fields) == OldResult {
+  people = `
+    [{"nights": 0, "income": [{"amount": 7, "per": "month"}]},
+     {"nights": 1, "opposing_party": true, "income": [{"amount": 2200.51, "per": "month"}]}]
+    `
+  file = ann_with(people, income: none, deductions: `[{"amount": 900, "per": "month"}]`)
+  expect old_result(file) == OldResult {
     is_eligible: false,
     household_size: 2,
     counts_opposing_party: true,
@@ -74,15 +76,15 @@ test "the old screener counts everyone who stays in the home, and deducts nothin
     limit: 220_050,
   }
 
-  expect screen_one(fields.replace("2200.51", "2200.50")).is_eligible
+  expect old_result(file.replace("2200.51", "2200.50")).is_eligible
 }
 
 test "the old screener leaves out an opposing party only if their nights are the plain number 0" {
   (nights, is_counted) = each(("0", false), ("1", true), ("null", true), (`{"high": 0}`, true))
   theirs = `"opposing_party": true, "income": [{"amount": 7, "per": "month"}]`
-  before = screen_one(`"people": [{"nights": ` + nights + ", " + theirs + "}]")
-  expect before.counts_opposing_party == is_counted
-  expect before.income == if is_counted { 700 } else { 0 }
+  found = old_result(ann_with(people: `[{"nights": ` + nights + ", " + theirs + "}]", income: none))
+  expect found.counts_opposing_party == is_counted
+  expect found.income == if is_counted { 700 } else { 0 }
 }
 
 test "an income too large for 64 bits comes back whole" {

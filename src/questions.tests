@@ -1,4 +1,4 @@
-import ./builders { applicant, between, child, earning, monthly, partner }
+import ./helpers { applicant, between, child, earning, monthly, partner }
 import ./case { Person }
 import ./model
 

@@ -1,4 +1,4 @@
-import ./builders { applicant, between, monthly, partner }
+import ./helpers { applicant, between, monthly, partner }
 import ./case { Person }
 
 const office = Policy([1000, 1500])
