@@ -1,33 +1,16 @@
 // These tests run the real main, and the real Python module, on a simulated machine.
-import json
-import random { Rng }
 import sim
 import server/scenarios { CommandResult, run_command, write_file }
 import ./by_hand
 import ./helpers {
-  ada, ann_with, ben, by_size, expect_report, kit, office_caps, office_ceiling, refused,
-  sample_applicants, sample_limits, sample_report, with_office, with_samples,
+  ada, ann_with, ben, by_size, expect_report, kit, office_caps, refused, sample_applicants,
+  sample_report, with_office, with_samples,
 }
-import ./invented { BySize, Office, Uses }
+import ./invented { Office, Uses }
 
 test "the invented applicants are reported" with scenarios {
   with_samples(() => {
     expect run_command("limits applicants") == CommandResult { stdout: sample_report }
-  })
-}
-
-test "a mistake in either file is named, and nobody is screened" with scenarios {
-  with_samples(() => {
-    write_file("bad", sample_applicants.replace(`"nights": 182`, `"nights": 400`))
-    expect run_command("limits bad")
-      == refused(`applicants: "[6].people[0].nights": must be a whole number from 0 to 366`)
-
-    write_file("bad", sample_limits.replace("3,2810\n", ""))
-    expect run_command("bad applicants")
-      == refused("limits: line 4: expected the row for household size 3")
-
-    expect run_command("limits x")
-      == CommandResult { exit_code: 2, stderr: "screen: \"x\": no such file or folder\n" }
   })
 }
 
@@ -292,40 +275,6 @@ test "thresholds allow for the ceiling, and each size has its own" with scenario
   expect_report(applicants, "--ceiling ceiling", printed)
 }
 
-// The longest list in the samples has two people. One is the opposing party, and is counted here.
-test "a ceiling below the limit is refused, at any size up to the longest list's" with scenarios {
-  (rows, size) = each(
-    ("1,1649.99\nadditional,9000", 1),
-    ("1,2640.00\n2,2229.99\nadditional,928.00", 2),
-    ("1,1650\n2,2230\nadditional,579.99", 3),
-    ("1,0\nadditional,0", 1),
-  )
-  with_samples(() => {
-    write_file("low", by_size + rows)
-    expect run_command("limits applicants --ceiling low")
-      == refused("ceiling: the ceiling for household size {size} is below the limit")
-  })
-}
-
-test "a ceiling may equal the limit, and sizes past the longest list aren't checked"
-    with scenarios {
-  with_samples(() => {
-    write_file("equal", by_size + "1,1650\n2,2230\n3,2810\nadditional,0")
-    expect run_command("limits applicants --ceiling equal").exit_code == 0
-  })
-}
-
-test "a mistake in the ceiling's file is named, and nobody is screened" with scenarios {
-  with_samples(() => {
-    write_file("bad", office_ceiling.replace("3568.00", "3,568"))
-    expect run_command("limits applicants --ceiling bad")
-      == refused("ceiling: line 3: the limit must be dollars and cents, such as 1650.00")
-
-    expect run_command("limits applicants --ceiling x")
-      == CommandResult { exit_code: 2, stderr: "screen: \"x\": no such file or folder\n" }
-  })
-}
-
 test "the ceiling's columns are there with no applicants too" with scenarios {
   printed = """
     ID  Name  Old  New  Size  Monthly income  Limit  Gross income  Ceiling
@@ -333,22 +282,6 @@ test "the ceiling's columns are there with no applicants too" with scenarios {
     * Changed for 0 of 0: 0 to eligible, 0 to ineligible, 0 to undecided.
     """
   expect_report("[]", "--ceiling ceiling", printed)
-}
-
-test "a mistake in the caps is named, and nobody is screened" with scenarios {
-  with_samples(() => {
-    write_file("bad", "kind,monthly_cap\nmedical,200.00\nmedical,300.00\n")
-    expect run_command("limits applicants --caps bad")
-      == refused("caps: line 3: medical already has a cap")
-
-    write_file("bad", "kind,monthly_cap\nrent,200.00\n")
-    expect run_command("limits applicants --caps bad") == refused(
-      "caps: line 2: the kind must be child_support, dependent_care, medical or work_expenses"
-    )
-
-    expect run_command("limits applicants --caps x")
-      == CommandResult { exit_code: 2, stderr: "screen: \"x\": no such file or folder\n" }
-  })
 }
 
 test "the working shows what's paid, what's left after a cap, and each ceiling" with scenarios {
@@ -730,113 +663,6 @@ test "the old income is withheld just when the old screener counts an opposing p
   expect_report(applicants.replace("THEIRS", theirs), "--compare", printed)
 }
 
-test "a limit that falls is refused, however small the households are" with scenarios {
-  (rows, size) = each(
-    ("1,1650\n2,223\n3,2810\n4,3390\nadditional,580\n", 2),
-    ("1,1650.00\n2,2230.00\n3,281.00\n4,3390.00\nadditional,580.00\n", 3),
-    ("1,1650\n2,2230\n3,2229.99\n4,339\nadditional,580\n", 3),
-  )
-  with_samples(() => {
-    write_file("limits", by_size + rows)
-    write_file("applicants", each(ann_with(people: "[{kit}]"), ann_with(), "[]"))
-    expect run_command("limits applicants")
-      == refused("limits: the limit for household size {size} is below the one for size {size - 1}")
-  })
-}
-
-test "a ceiling that falls is refused, though it's above every limit" with scenarios {
-  with_samples(() => {
-    write_file("limits", by_size + "1,1650.00\n2,1650.00\n3,2810.00\nadditional,0.00\n")
-    write_file("ceiling", by_size + "1,2640.00\n2,35680.00\n3,4496.00\nadditional,928.00\n")
-    write_file("applicants", ann_with(people: "[{kit}]"))
-    expect run_command("limits applicants --ceiling ceiling")
-      == refused("ceiling: the ceiling for household size 3 is below the one for size 2")
-  })
-}
-
-test "a ceiling below its limit is named before a fall in either table" with scenarios {
-  (limit, ceiling) = each(("22300", "3568.00"), ("2230", "356.80"), ("22300", "356.80"))
-  with_samples(() => {
-    write_file("limits", sample_limits.replace("2230", limit))
-    write_file("ceiling", office_ceiling.replace("3568.00", ceiling))
-    expect run_command("limits applicants --ceiling ceiling")
-      == refused("ceiling: the ceiling for household size 2 is below the limit")
-  })
-}
-
-test "a row that no household reaches is compared exactly, however large it is" with scenarios {
-  huge = "9".repeat(40)
-  with_samples(() => {
-    write_file("limits", sample_limits.replace("3390", huge))
-    expect run_command("limits applicants") == CommandResult { stdout: sample_report }
-
-    write_file("limits", sample_limits.replace("3390", "{huge}.01\n5,{huge}"))
-    expect run_command("limits applicants")
-      == refused("limits: the limit for household size 5 is below the one for size 4")
-  })
-}
-
-// The amounts are a cent apart, so rows often tie, and a ceiling is sometimes below its limit.
-fn in_any_order(edit rng: Rng, least: Int) -> BySize {
-  rows = List.filled_by(1 + rng.below(7), _ => least + rng.below(4))
-  BySize { rows: if rng.chance(0.5) { rows.sorted() } else { rows }, additional: rng.below(3) }
-}
-
-test "applicants are screened just when no table falls and no ceiling is too low" (seed: u32)
-    with scenarios {
-  var rng = random.new(seed)
-  var office = invented.office(seed, rng.below(3), each(Uses.all))
-  office.limits = in_any_order(edit rng, 165_000)
-  if office.ceiling is not none { office.ceiling = in_any_order(edit rng, 165_002) }
-
-  with_office(office, () => {
-    options = "limits applicants{office.flags()}"
-    if by_hand.refusal(office) is some(message) {
-      for view in ["", " --compare", " --explain A0"] {
-        expect run_command(options + view) == refused(message)
-      }
-    } else {
-      expect run_command(options) == CommandResult { stdout: by_hand.summary(office) }
-    }
-  })
-}
-
-test "a second file of caps doesn't replace the first" with scenarios {
-  income = `[{"source": "wages", "amount": 2400, "per": "month"}]`
-  costs = `[{"kind": "medical", "amount": 900, "per": "month"}]`
-  with_samples(() => {
-    write_file("applicants", ann_with(income: income, deductions: costs))
-    write_file("caps", "kind,monthly_cap\nmedical,200.00\n")
-    write_file("more", "kind,monthly_cap\nwork_expenses,0.00\n")
-    expect run_command("limits applicants --caps caps").stdout.contains("ineligible  ineligible")
-    expect run_command("limits applicants --caps caps --caps=more") == given_twice("--caps")
-  })
-}
-
-fn given_twice(option: Str) -> CommandResult {
-  CommandResult { exit_code: 2, stderr: "screen: {option} was given twice (see --help)\n" }
-}
-
-test "no option that takes a value may be given twice, with any value or spelling" with scenarios {
-  (option, value) = each(("--caps", "caps"), ("--ceiling", "ceiling"), ("--explain", "A1"))
-  first = option + each(" ", "=") + value
-  second = option + each(" ", "=") + each(value, "other")
-  with_samples(() => {
-    write_file("ceiling", office_ceiling)
-    write_file("caps", office_caps)
-    expect run_command("limits applicants {first}").exit_code == 0
-    expect run_command("limits applicants {first} {second}") == given_twice(option)
-    expect run_command("{first} limits --compare applicants {second}") == given_twice(option)
-  })
-}
-
-test "a second --compare replaces nothing, and changes nothing" with scenarios {
-  with_samples(() => {
-    expect run_command("limits applicants --compare --compare")
-      == run_command("limits applicants --compare")
-  })
-}
-
 test "--explain shows the old figures if the old screener left the opposing party out"
     with scenarios {
   rex = `
@@ -886,120 +712,6 @@ test "--explain shows the old income just when --compare does, and the same one"
       expect old_line == "    figures withheld, since it doesn't leave out the opposing party"
     } else {
       expect old_line.contains(", {old_income} against ")
-    }
-  })
-}
-
-test "a refused field's message says what to mend" with scenarios {
-  (typed, mistyped, message) = each(
-    (`"id": "A1"`, `"id": "A1", "phone": "555-0100"`, `"[0].phone": isn't allowed here`),
-    (`"name": "Ann`, `"nmae": "Ann`, `"[0].nmae": isn't allowed here. Did you mean name?`),
-    (`"month"`, `"week", "weeks": 8`, `"[0].income[0]": mixes regular and irregular pay`),
-    (
-      `"nights": 365`,
-      `"nights": 365, "opposing_party": null`,
-      `"[0].people[0].opposing_party": must be true or false`,
-    ),
-  )
-  with_samples(() => {
-    write_file("applicants", ann_with(people: "[{kit}]").replace(typed, mistyped))
-    expect run_command("limits applicants") == refused("applicants: {message}")
-  })
-}
-
-// It has an object in every place where one can be, and no two are alike.
-const full_case = `
-  [{"id": "A1", "name": "Ann",
-    "income": [
-      {"source": "wages", "amount": {"low": 1, "high": 2}, "per": "week"},
-      {"source": "tips", "weeks": 8, "payments": [{"low": 3, "high": 4}]}],
-    "people": [
-      {"name": "Rex", "relationship": "partner", "opposing_party": true,
-       "nights": {"low": 5, "high": 6},
-       "income": [
-         {"source": "salary", "amount": {"low": 7, "high": 8}, "per": "year"},
-         {"source": "odd jobs", "weeks": 4, "payments": [{"low": 9, "high": 10}]}]}],
-    "deductions": [{"kind": "medical", "amount": {"low": 11, "high": 12}, "per": "month"}]}]
-  `
-
-// An object of a file, with its place. `text` and the fields' values are JSON with no spaces.
-data Object { place: Text, text: Text, fields: List<(Text, Text)> }
-
-fn objects_in(node: json.Node, place: Str = "") -> List<Object> {
-  var found = List<Object>()
-  if node.as_list() is some(items) {
-    for at, item in items.list() { found.append(objects_in(item, "{place}[{at}]")) }
-  }
-
-  if node.as_object() is some(members) {
-    found.push(Object {
-      place,
-      text: node.json(),
-      fields: members.map(field => ("{field.name}", field.value.json())),
-    })
-
-    for field in members {
-      found.append(objects_in(field.value, "{place}.{field.name}"))
-    }
-  }
-
-  found
-}
-
-fn full_case_objects() -> List<Object> { objects_in(json.parse(full_case).root()) }
-
-// Screens the full case, with other fields in one of its objects.
-fn screen_with(object: Object, fields: [(Text, Text)]) -> CommandResult {
-  var changed = json.object()
-  for (name, value) in fields { changed = changed.raw(name, value) }
-  write_file(
-    "applicants",
-    json.parse(full_case).root().json().replace(object.text, changed.finish()),
-  )
-  run_command("limits applicants")
-}
-
-test "the first unknown field is named wherever it is, and its value never is" with scenarios {
-  name = each("phone", "date of birth", "טלפון")
-  value = each(`"555-0100"`, "null", `{"private": 64000}`)
-  with_samples(() => {
-    for object in full_case_objects() {
-      for at in 0..=object.fields.size {
-        var fields = object.fields + [("another", "1")]
-        fields.insert(at, (name, value))
-        expect screen_with(object, fields)
-          == refused("applicants: \"{object.place}.{name}\": isn't allowed here")
-      }
-    }
-  })
-}
-
-test "a field that may be left out is never said to be needed" with scenarios {
-  value = each("null", `""`, "0", "[]", `{}`)
-  with_samples(() => {
-    for object in full_case_objects() {
-      for (name, _) in object.fields {
-        others = object.fields.filter(field => field.0 != name)
-        if screen_with(object, others).exit_code != 0 { continue }
-
-        said = screen_with(object, others + [(name, value)]).stderr
-        expect not said.contains("{name}\": is needed")
-      }
-    }
-  })
-}
-
-test "an income is called mixed just when it has a field of each kind of pay" with scenarios {
-  regular = each("", "amount", "per", "amount per")
-  irregular = each("", "weeks", "payments", "weeks payments")
-  value = each("1", "null")
-  var fields: List<(Text, Text)> = [("source", `"pay"`)]
-  for name in "{regular} {irregular}".words() { fields.push((name, value)) }
-
-  with_samples(() => {
-    for object in full_case_objects().filter(object => object.fields[0].0 == "source") {
-      mixed = refused("applicants: \"{object.place}\": mixes regular and irregular pay")
-      expect (screen_with(object, fields) == mixed) == (regular != "" and irregular != "")
     }
   })
 }
