@@ -23,6 +23,42 @@ test "the working shows each step, and the old screener's figures" with scenario
   })
 }
 
+test "the working says why each person counts or doesn't" with scenarios {
+  applicants = `
+    [
+      {"id": "V1", "name": "Cora Vale", "deductions": [],
+       "people": [
+         {"name": "Rex Vale", "relationship": "partner", "nights": 365, "opposing_party": true,
+          "income": [{"source": "salary", "amount": 64000, "per": "year"}]},
+         {"name": "Ivy Vale", "relationship": "child", "nights": 365, "income": []},
+         {"name": "Ned Vale", "relationship": "child", "nights": 104,
+          "income": [{"source": "benefit", "amount": 80, "per": "month"}]},
+         {"name": "Tom Reed", "relationship": "other", "nights": 365,
+          "income": [{"source": "wages", "amount": 2000, "per": "month"}]},
+         {"name": "Ona Vale", "relationship": "dependent", "nights": null,
+          "income": [{"source": "pension", "amount": 700, "per": "month"}]}],
+       "income": [{"source": "wages", "amount": 900, "per": "two_weeks"}]}
+    ]
+    `
+  printed = """
+    V1 Cora Vale, in dollars a month
+      Cora Vale: the applicant
+        wages: $1,950.00
+      Rex Vale: not counted, as the opposing party
+      Ivy Vale: in the household
+      Ned Vale: not counted, as living elsewhere for most of the year
+      Tom Reed: not counted, as neither family nor a dependent
+      Ona Vale: may be in the household
+        pension: $700.00
+      New: eligible
+        household of 2, $1,950.00 against $2,230.00
+        household of 3, $2,650.00 against $2,810.00
+      Old: ineligible
+        figures withheld, since it doesn't leave out the opposing party
+    """
+  expect_report(applicants, "--explain V1", printed)
+}
+
 test "the working shows what's paid, what's left after a cap, and each ceiling" with scenarios {
   applicants = `
     [
@@ -88,4 +124,10 @@ test "--compare changes nothing of --explain" with scenarios {
         household of 1, $1,600.00 against $1,650.00
     """
   expect_report(applicants, "--compare --explain A2", printed)
+}
+
+test "the id's capitals have to match" with scenarios {
+  with_samples(() => {
+    expect run_command("limits applicants --explain a1") == refused("no applicant has the id a1")
+  })
 }

@@ -103,6 +103,38 @@ test "the old income is withheld just when the old screener counts an opposing p
   expect_report(applicants.replace("THEIRS", theirs), "--compare", printed)
 }
 
+test "a withheld row is never the largest difference, even if its verdict changed" with scenarios {
+  applicants = `
+    [
+      {"id": "W1", "name": "Cora Vale", "deductions": [],
+       "people": [
+         {"name": "Rex Vale", "relationship": "partner", "nights": 365, "opposing_party": true,
+          "income": [{"source": "salary", "amount": 64000, "per": "year"}]}],
+       "income": [{"source": "wages", "amount": 300, "per": "week"}]},
+      {"id": "W2", "name": "Kay Moss", "deductions": [],
+       "people": [
+         {"name": "Sid Moss", "relationship": "partner", "nights": 0, "opposing_party": true,
+          "income": [{"source": "salary", "amount": 64000, "per": "year"}]}],
+       "income": [{"source": "wages", "amount": 150, "per": "week"}]},
+      {"id": "W3", "name": "Nia Holt", "deductions": [],
+       "people": [
+         {"name": "Vic Holt", "relationship": "partner", "nights": {"low": 0, "high": 0}, "opposing_party": true,
+          "income": [{"source": "salary", "amount": 64000, "per": "year"}]}],
+       "income": [{"source": "wages", "amount": 300, "per": "week"}]}
+    ]
+    `
+  printed = """
+    ID  Name       Old         New         Size  Monthly income      Limit  Old income  Difference
+    W1  Cora Vale  ineligible  eligible *     1       $1,300.00  $1,650.00           -           -
+    W2  Kay Moss   eligible    eligible       1         $650.00  $1,650.00     $600.00     +$50.00
+    W3  Nia Holt   ineligible  eligible *     1       $1,300.00  $1,650.00           -           -
+
+    * Changed for 2 of 3: 2 to eligible, 0 to ineligible, 0 to undecided.
+    Largest difference: W2 Kay Moss, +$50.00.
+    """
+  expect_report(applicants, "--compare", printed)
+}
+
 test "--explain shows the old figures if the old screener left the opposing party out"
     with scenarios {
   rex = `

@@ -127,3 +127,22 @@ test "an income is called mixed just when it has a field of each kind of pay" wi
     }
   })
 }
+
+test "the opposing party can't be listed again in other capitals and signs" with scenarios {
+  applicants = `
+    [
+      {"id": "Y1", "name": "Cora Vale", "deductions": [],
+       "people": [
+         {"name": "Rex O'Vale", "relationship": "partner", "nights": 365, "opposing_party": true,
+          "income": [{"source": "salary", "amount": 64000, "per": "year"}]},
+         {"name": "REX  O\u2019VALE", "relationship": "partner", "nights": 365,
+          "income": [{"source": "salary", "amount": 64000, "per": "year"}]}],
+       "income": [{"source": "wages", "amount": 1000, "per": "month"}]}
+    ]
+    `
+  with_samples(() => {
+    write_file("applicants", applicants)
+    expect run_command("limits applicants")
+      == refused(`applicants: "[0].people[1].name": is already listed in this case`)
+  })
+}

@@ -3,7 +3,7 @@ import random { Rng }
 import server/scenarios { CommandResult, run_command, write_file }
 import ../by_hand
 import ../helpers {
-  ann_with, by_size, kit, office_ceiling, refused, sample_limits, sample_report, with_office,
+  ada, ann_with, by_size, kit, office_ceiling, refused, sample_limits, sample_report, with_office,
   with_samples,
 }
 import ../invented { BySize, Uses }
@@ -105,6 +105,17 @@ test "a row that no household reaches is compared exactly, however large it is" 
     write_file("limits", sample_limits.replace("3390", "{huge}.01\n5,{huge}"))
     expect run_command("limits applicants")
       == refused("limits: the limit for household size 5 is below the one for size 4")
+  })
+}
+
+test "a mistake in the caps is named before a fall in the limits" with scenarios {
+  with_samples(() => {
+    write_file("limits", sample_limits.replace("2230", "223.00"))
+    write_file("applicants", "[{ada}]")
+    write_file("caps", "kind,monthly_cap\nmedical,200.00\nrent,100.00\n")
+    expect run_command("limits applicants --caps caps") == refused(
+      "caps: line 3: the kind must be child_support, dependent_care, medical or work_expenses"
+    )
   })
 }
 
