@@ -200,6 +200,14 @@ test "an entry that doesn't say what time it covers is refused" {
   expect read_cases(with_income(entry)) fails json.Error { .. }
 }
 
+test "every entry's field names and label are checked, in order, before any entry's amount" {
+  incomes = `[{"source": "a", "amount": -1, "per": "week"}, {"source": " "}, {"x": 1}]`
+  expect refusal(ann_with(income: incomes)) == "[0].income[1].source: can't be blank"
+
+  costs = `[{"kind": "medical", "amount": -1, "per": "week"}, {"kind": "rent"}, {"x": 1}]`
+  expect refusal(ann_with(deductions: costs)).starts_with("[0].deductions[1].kind: must be")
+}
+
 test "a case needs a name and a list of people" {
   expect read_cases(ann_with(people: none)) fails json.Error { path: "[0].people", .. }
   expect refusal(ann_with().replace("Ann Reed", " ")) == "[0].name: can't be blank"

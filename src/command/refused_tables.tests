@@ -3,8 +3,8 @@ import random { Rng }
 import server/scenarios { CommandResult, run_command, write_file }
 import ../by_hand
 import ../helpers {
-  ada, ann_with, by_size, kit, office_ceiling, refused, sample_limits, sample_report, with_office,
-  with_samples,
+  ada, ann_with, ben, by_size, kit, office_caps, office_ceiling, refused, sample_limits,
+  sample_report, with_office, with_samples,
 }
 import ../invented { BySize, Uses }
 
@@ -145,5 +145,39 @@ test "applicants are screened just when no table falls and no ceiling is too low
     } else {
       expect run_command(options) == CommandResult { stdout: by_hand.summary(office) }
     }
+  })
+}
+
+// Every file starts out wrong, and each step mends only the mistake that was just named.
+test "mistakes are named one at a time, in a fixed order" with scenarios {
+  falling_limits = by_size + "1,1650\n2,1649\nadditional,0\n"
+  falling_ceiling = by_size + "1,2640\n2,2639\nadditional,0\n"
+  no_heading = "the first line must be household_size,monthly_limit"
+  falls = "for household size 2 is below the one for size 1"
+  steps: List<(Text, Text, Text)> = [
+    (`applicants: "[0].name": can't be blank`, "applicants", ann_with()),
+    ("limits: {no_heading}", "limits", falling_limits),
+    ("ceiling: {no_heading}", "ceiling", by_size + "1,1649\nadditional,0\n"),
+    ("ceiling: the ceiling for household size 1 is below the limit", "ceiling", falling_ceiling),
+    ("caps: the first line must be kind,monthly_cap", "caps", office_caps),
+    ("limits: the limit {falls}", "limits", sample_limits),
+    ("ceiling: the ceiling {falls}", "ceiling", office_ceiling),
+    ("no applicant has the id A2", "applicants", "[{ben}]"),
+  ]
+  command = "limits applicants --ceiling ceiling --caps caps --explain A2"
+  with_samples(() => {
+    write_file("applicants", ann_with().replace("Ann Reed", " "))
+    write_file("limits", "")
+    write_file("ceiling", "")
+    expect run_command(command)
+      == CommandResult { exit_code: 2, stderr: "screen: \"caps\": no such file or folder\n" }
+
+    write_file("caps", "")
+    for (message, file, mended) in steps {
+      expect run_command(command) == refused(message)
+      write_file(file, mended)
+    }
+
+    expect run_command(command).exit_code == 0
   })
 }
