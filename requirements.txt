@@ -1,1 +1,1 @@
-# files: legacy/screener.py
+# files: legacy/screener.py src/old_screener.py src/table_rules.py

@@ -1,5 +1,5 @@
-import ./helpers { between, monthly }
 import ./case { Estimate }
+import ./helpers { between, monthly }
 
 fn cost(kind: DeductionKind, amount: Estimate) -> Entry { Entry { ..monthly(amount), kind } }
 fn medical_cap(cents: case.Natural) -> Caps { Map.of_pairs([(DeductionKind.medical, cents)]) }

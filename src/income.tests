@@ -1,5 +1,5 @@
-import ./helpers { between, earning, monthly }
 import ./case { Estimate }
+import ./helpers { between, earning, monthly }
 
 fn a_year_of(cents: Natural, period: Period) -> i128 {
   yearly(Entry { label: "pay", amount: Estimate.exactly(cents), period }).low

@@ -2,8 +2,8 @@
 import ./case { Case, DeductionKind, Entry }
 import ./extremes { Aim, entries_at_end, entries_reach_their_end }
 import ./income { Range }
-import ./old_screener { OldResult }
 import ./policy { Policy }
+import ./python { OldResult }
 import ./results { Screened }
 import ./truth {
   TrueEntry, Truth, could_be, could_be_over, could_qualify, is_unknown_by_kind, is_unknown_total,

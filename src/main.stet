@@ -6,8 +6,8 @@ import io
 import system
 import ./case { Case, DeductionKind, Natural }
 import ./intake
-import ./old_screener { OldScreener }
 import ./policy { Caps, CeilingBelowLimit, Policy }
+import ./python { OldScreener, TableRules }
 import ./report
 import ./results { Screened }
 
@@ -60,7 +60,7 @@ fn look_up(name: Str, csv: Str, largest: Size) -> List<Natural> {
 
 // A fall is a typing mistake. Messages call the table `name`, and each of its amounts a `noun`.
 fn refuse_a_fall(name: Str, noun: Str, csv: Str) {
-  fall = OldScreener.first_fall(csv) catch e { fail Failure.bad_input("{name}: {e.message}") }
+  fall = TableRules.first_fall(csv) catch e { fail Failure.bad_input("{name}: {e.message}") }
   if fall is some(size) {
     fail Failure.bad_input(
       "{name}: the {noun} for household size {size} is below the one for size {size - 1}"
@@ -70,7 +70,7 @@ fn refuse_a_fall(name: Str, noun: Str, csv: Str) {
 
 fn read_caps(csv: Str) -> Caps {
   kinds = DeductionKind.all
-  amounts = OldScreener.monthly_caps(csv, kinds.map(kind => "{kind.name}")) catch e {
+  amounts = TableRules.monthly_caps(csv, kinds.map(kind => "{kind.name}")) catch e {
     fail Failure.bad_input("caps: {e.message}")
   }
 
@@ -125,8 +125,8 @@ fn explain(results: [Screened], policy: Policy, id: Str) -> Text {
 fn run(options: Options) {
   // Nobody is screened until the limits, and any ceiling, have been found not to fall.
   claim before screen(files: used) {
-    OldScreener.first_fall(used.limits) returned none
-      and if used.ceiling is some(csv) { OldScreener.first_fall(csv) returned none } else { true }
+    TableRules.first_fall(used.limits) returned none
+      and if used.ceiling is some(csv) { TableRules.first_fall(csv) returned none } else { true }
   }
 
   // The report is of just what `screen` returned, so --compare changes no verdict or figure.

@@ -1,6 +1,6 @@
 // Small generated cases, and a slow model that tries every way that their facts could turn out.
-import ./helpers { applicant, between }
 import ./case { Case, DeductionKind, Entry, Estimate, Natural, Period, Person, Relationship }
+import ./helpers { applicant, between }
 import ./policy { Caps, Policy }
 import ./screening { Verdict }
 

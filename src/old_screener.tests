@@ -1,5 +1,6 @@
 // These call the real Python module, and pin down its faults as well as its lookup.
 import ./helpers { ann_with }
+import ./python { OldResult, OldScreener }
 
 const limits = "household_size,monthly_limit\n1,1600\n2,2200.50\nadditional,500.25\n"
 
@@ -89,43 +90,4 @@ test "the old screener leaves out an opposing party only if their nights are the
 
 test "an income too large for 64 bits comes back whole" {
   expect old_income(`{"amount": 92233720368547758.07, "per": "week"}`) == i128(Int.max_value()) * 4
-}
-
-fn caps_in(rows: Str) -> List<Natural?> {
-  OldScreener.monthly_caps("kind,monthly_cap\n{rows}", ["rent", "fuel", "food"])
-}
-
-test "caps come in any order, or none, and are spaced as the limits are" {
-  expect caps_in("") == [none, none, none]
-  expect caps_in("food,0\nrent,400.5") == [40_050, none, 0]
-  expect OldScreener.monthly_caps("\u{feff}\r\n kind , monthly_cap\r\n,\r\n\"fuel\", 7 \r\n", [
-    "fuel",
-  ]) == [700]
-}
-
-test "a mistake in the caps is refused, with its line" {
-  not_dollars = "line 2: the cap must be dollars and cents, such as 400.00"
-  (rows, problem) = each(
-    ("\nRent,1", "line 3: the kind must be rent, fuel or food"),
-    (",1", "line 2: the kind must be rent, fuel or food"),
-    ("fuel,1\nrent,2\nfuel,1", "line 4: fuel already has a cap"),
-    ("fuel", not_dollars),
-    ("fuel,", not_dollars),
-    ("fuel,-5", not_dollars),
-    ("fuel,1.005", not_dollars),
-    ("fuel,1,650", not_dollars),
-    ("fuel,92233720368547758.08", "line 2: the cap is too large"),
-  )
-  _ = caps_in(rows) catch e {
-    expect e.message == problem
-    return
-  }
-
-  expect false
-}
-
-test "the caps need their heading" {
-  expect OldScreener.monthly_caps(each("", "fuel,1", limits), ["fuel"]) fails BadLimits {
-    message: "the first line must be kind,monthly_cap",
-  }
 }

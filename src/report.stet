@@ -4,8 +4,8 @@ import unicode
 import ./case { Case, DeductionKind, Entry, Membership, Natural }
 import ./deductions
 import ./income { Range }
-import ./old_screener { OldResult }
 import ./policy { Caps, Policy }
+import ./python { OldResult }
 import ./questions { Fact, Question }
 import ./results { Screened, differ_only_in_old_figures, opponent_may_stay }
 import ./screening { Comparison, Verdict }

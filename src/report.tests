@@ -1,5 +1,5 @@
-import ./helpers { applicant, between, monthly, partner }
 import ./case { Person }
+import ./helpers { applicant, between, monthly, partner }
 
 const office = Policy([1000, 1500])
 

@@ -3,8 +3,8 @@
 // The opposing party's income is dropped here, before anything is worked out, so no figure,
 // question or line of the report can depend on it.
 import ./case { Case, DeductionKind, Entry, Estimate, Person }
-import ./old_screener { OldResult }
 import ./policy { Policy }
+import ./python { OldResult }
 import ./questions { Question }
 import ./screening { Comparison, Verdict }
 import ./truth {

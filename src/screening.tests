@@ -1,5 +1,5 @@
-import ./helpers { applicant, between, child, earning, monthly, partner }
 import ./case { Estimate, Person }
+import ./helpers { applicant, between, child, earning, monthly, partner }
 import ./model
 
 const office = Policy([1000, 1500, 2000])
