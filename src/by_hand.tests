@@ -361,10 +361,10 @@ fn cents_in(cell: Str) -> Int? {
 fn compared(applicant: Applicant, monthly_income: Str) -> List<Text> {
   if old_counts_an_opponent(applicant) { return ["-", "-"] }
 
-  before = old_figures(applicant).1
-  now = cents_in(monthly_income) else return [dollars(before), "-"]
-  sign = ["-", "", "+"][(now - before).sign() + 1]
-  [dollars(before), "{sign}{dollars((now - before).abs())}"]
+  old_income = old_figures(applicant).1
+  now = cents_in(monthly_income) else return [dollars(old_income), "-"]
+  sign = ["-", "", "+"][(now - old_income).sign() + 1]
+  [dollars(old_income), "{sign}{dollars((now - old_income).abs())}"]
 }
 
 // Reads the last column of the table's rows. An extra row belongs to the applicant above it.
@@ -380,26 +380,26 @@ fn largest_line(rows: [List<Text>]) -> Text {
   "Largest difference: {named}.\n"
 }
 
-pub fn summary(office: Office, compares: Bool = false) -> Text {
+pub fn summary(office: Office, compare: Bool = false) -> Text {
   var cells: List<List<Text>> = [["ID", "Name", "Old", "New", "Size", "Monthly income", "Limit"]]
   if office.ceiling is not none { cells[0].append(["Gross income", "Ceiling"]) }
-  if compares { cells[0].append(["Old income", "Difference"]) }
+  if compare { cells[0].append(["Old income", "Difference"]) }
   var changes = List<Text>(), to_ask = ""
   for applicant in office.applicants {
-    before = old_verdict(office, applicant)
+    old_outcome = old_verdict(office, applicant)
     now = verdict(office, blanks_of(office, applicant))
     var who: List<Text> = [
       applicant.id,
       applicant.name,
-      before,
-      if now == before { now } else { "{now} *" },
+      old_outcome,
+      if now == old_outcome { now } else { "{now} *" },
     ]
     for row in printed_rows(office, blanks_of(office, applicant)) {
-      cells.push(if compares { who + row + compared(applicant, row[1]) } else { who + row })
+      cells.push(if compare { who + row + compared(applicant, row[1]) } else { who + row })
       who = ["", "", "", ""]
     }
 
-    if now != before { changes.push(now) }
+    if now != old_outcome { changes.push(now) }
     if now == "undecided" {
       to_ask.add("\n{applicant.id} {applicant.name} is undecided.\n{questions(office, applicant)}")
     }
@@ -409,7 +409,7 @@ pub fn summary(office: Office, compares: Bool = false) -> Text {
     now => "{changes.count(each => each == now)} to {now}"
   )
   sides = List.filled_by(cells[0].size, at => if at < 4 { unicode.Align.left } else { :right })
-  largest = if compares { largest_line(cells[1..]) } else { "" }
+  largest = if compare { largest_line(cells[1..]) } else { "" }
   unicode.format_table(cells, sides)
     + "\n* Changed for {changes.size} of {office.applicants.size}: {counts.join(", ")}.\n"
     + largest

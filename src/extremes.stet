@@ -4,7 +4,7 @@ import ./case { Case, DeductionKind, Entry, Person }
 import ./household { Share }
 import ./income { Range }
 import ./policy { Policy }
-import ./screening { Comparison }
+import ./screening { SizeRow }
 import ./truth {
   TrueEntry, TruePerson, Truth, ceiling_for, could_be, countable_income, deductible, gross_income,
   least_paid, true_paid, entries_allow, has_missing, in_a_year, is_member, member_count,
@@ -186,7 +186,7 @@ proof fn people_reach_their_end(people: [Person], shares: [Share], members: Int,
 }
 
 // Whether the case could turn out at the row's size, and at the aim's end of both of its incomes.
-pub spec fn can_happen(case: Case, policy: Policy, row: Comparison, aim: Aim) -> Bool {
+pub spec fn can_happen(case: Case, policy: Policy, row: SizeRow, aim: Aim) -> Bool {
   any real: Truth {
     could_be(case, real)
       and member_count(real.people) == row.size - 1
@@ -195,7 +195,7 @@ pub spec fn can_happen(case: Case, policy: Policy, row: Comparison, aim: Aim) ->
   }
 }
 
-spec fn is_left_after(row: Comparison, allowed: Range) -> Bool {
+spec fn is_left_after(row: SizeRow, allowed: Range) -> Bool {
   (row.countable.low
       == if row.monthly_ceiling is some(ceiling) and row.gross.low > ceiling * 12 {
         row.gross.low
@@ -219,7 +219,7 @@ pub proof fn case_reaches_its_end(
   own: Range,
   shares: [Share],
   allowed: Range,
-  row: Comparison,
+  row: SizeRow,
   aim: Aim,
 ) {
   require is_total_of(own, case.income)

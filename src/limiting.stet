@@ -53,7 +53,7 @@ spec fn is_within_any_ceiling(real: Truth, policy: Policy) -> Bool {
 // be within the limit only by deducting more than a cap allows.
 pub proof fn nobody_gets_past_a_ceiling_or_a_cap(
   known: Case,
-  before: OldResult,
+  old_result: OldResult,
   policy: Policy,
   real: Truth,
 ) {
@@ -63,7 +63,7 @@ pub proof fn nobody_gets_past_a_ceiling_or_a_cap(
 
   require could_be(whole, real)
 
-  claim if Screened(known, before, policy) returns screened and screened.verdict == :eligible {
+  claim if Screened(known, old_result, policy) returns screened and screened.verdict == :eligible {
     is_within_any_ceiling(real, policy) and needs_no_more_than_the_caps(real, policy)
   }
 
@@ -131,11 +131,16 @@ proof fn itemizing_does_no_better(whole: Case, known: Case, loose: Policy, real:
 }
 
 // Adding a ceiling or a cap never improves my verdict.
-pub proof fn limiting_never_helps(known: Case, before: OldResult, strict: Policy, loose: Policy) {
+pub proof fn limiting_never_helps(
+  known: Case,
+  old_result: OldResult,
+  strict: Policy,
+  loose: Policy,
+) {
   require is_stricter(strict, loose) and loose.limits.size > known.people.size
 
-  claim if Screened(known, before, strict) returns now
-      and Screened(known, before, loose) returns was {
+  claim if Screened(known, old_result, strict) returns now
+      and Screened(known, old_result, loose) returns was {
     (now.verdict != :eligible or was.verdict == :eligible)
       and (was.verdict != :ineligible or now.verdict == :ineligible)
   }

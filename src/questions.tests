@@ -21,7 +21,7 @@ test "the only missing income settles the case, at the cent that reaches the lim
   expect questions[0].power() == :settles
 }
 
-test "custody settles a case that's between two policy" {
+test "custody settles a case that's between two sizes' limits" {
   expect to_settle(applicant(earning(1200), [child(between(100, 200))]), office) == [
     Question {
       fact: :nights(0),

@@ -8,7 +8,7 @@ import ./policy { Caps, Policy }
 import ./python { OldResult }
 import ./questions { Fact, Question }
 import ./results { Screened, differ_only_in_old_figures, opponent_may_stay }
-import ./screening { Comparison, Verdict }
+import ./screening { SizeRow, Verdict }
 import ./truth { differ_only_in_opposing_income }
 
 fn dollars(cents: i128) -> Text {
@@ -44,14 +44,10 @@ fn monthly_range(yearly: Range) -> Text {
   }
 }
 
-fn comparison_cells(comparison: Comparison) -> List<Text> {
-  var cells: List<Text> = [
-    "{comparison.size}",
-    monthly_range(comparison.countable),
-    dollars(comparison.monthly_limit),
-  ]
-  if comparison.monthly_ceiling is some(ceiling) {
-    cells.append([monthly_range(comparison.gross), dollars(ceiling)])
+fn size_cells(row: SizeRow) -> List<Text> {
+  var cells: List<Text> = ["{row.size}", monthly_range(row.countable), dollars(row.monthly_limit)]
+  if row.monthly_ceiling is some(ceiling) {
+    cells.append([monthly_range(row.gross), dollars(ceiling)])
   }
 
   cells
@@ -70,14 +66,14 @@ fn difference_cells(countable: Range, old_income: i128?) -> List<Text> {
   claim result.size == 2
 
   // The old income and the difference add up to just what's printed as the monthly income.
-  claim if old_income is some(before) and difference(countable, old_income) is some(moved) {
-    result[0] == dollars(before)
+  claim if old_income is some(old_cents) and difference(countable, old_income) is some(moved) {
+    result[0] == dollars(old_cents)
       and result[1] == signed_dollars(moved)
-      and monthly_range(countable) == dollars(before + moved)
+      and monthly_range(countable) == dollars(old_cents + moved)
   }
 
   claim if difference(countable, old_income) is none { result[1] == "-" }
-  claim result[0] == if old_income is some(before) { dollars(before) } else { "-" }
+  claim result[0] == if old_income is some(old_cents) { dollars(old_cents) } else { "-" }
 
   [
     old_income.map(cents => dollars(cents)) else "-",
@@ -86,7 +82,7 @@ fn difference_cells(countable: Range, old_income: i128?) -> List<Text> {
 }
 
 // A household whose size is uncertain has a row for each size.
-fn results_table(results: [Screened], policy: Policy, shows_differences: Bool) -> Text {
+fn results_table(results: [Screened], policy: Policy, compare: Bool) -> Text {
   var rows: List<List<Text>> = [["ID", "Name", "Old", "New", "Size", "Monthly income", "Limit"]]
   var alignments: List<unicode.Align> = [:left, :left, :left, :left, :right, :right, :right]
   if policy.ceilings is not none {
@@ -94,7 +90,7 @@ fn results_table(results: [Screened], policy: Policy, shows_differences: Bool) -
     alignments.append([:right, :right])
   }
 
-  if shows_differences {
+  if compare {
     rows[0].append(["Old income", "Difference"])
     alignments.append([:right, :right])
   }
@@ -108,14 +104,14 @@ fn results_table(results: [Screened], policy: Policy, shows_differences: Bool) -
       "{screened.verdict.name}{mark}",
     ]
 
-    for at, comparison in screened.comparisons {
+    for at, row in screened.rows {
       start: List<Text> = if at == 0 { who } else { ["", "", "", ""] }
-      var row = start + comparison_cells(comparison)
-      if shows_differences {
-        row.append(difference_cells(comparison.countable, screened.old_income()))
+      var cells = start + size_cells(row)
+      if compare {
+        cells.append(difference_cells(row.countable, screened.old_income()))
       }
 
-      rows.push(row)
+      rows.push(cells)
     }
   }
 
@@ -133,7 +129,7 @@ data Moved { applicant: Size, cents: i128 }
 
 // Whether none of an applicant's differences is more than `cents` from zero.
 spec fn moved_at_most(screened: Screened, cents: Int) -> Bool {
-  every row in screened.comparisons {
+  every row in screened.rows {
     if difference(row.countable, screened.old_income()) is some(moved) { -cents <= moved <= cents }
   }
 }
@@ -144,7 +140,7 @@ fn largest_difference(results: [Screened]) -> Moved? {
   claim if result is some(largest) {
     largest.cents != 0
       and results.get(largest.applicant) is some(named)
-      and (any row in named.comparisons {
+      and (any row in named.rows {
         difference(row.countable, named.old_income()) == largest.cents
       })
       and every earlier in results[..largest.applicant] {
@@ -154,8 +150,8 @@ fn largest_difference(results: [Screened]) -> Moved? {
 
   var largest: Moved? = none
   for applicant, screened in results {
-    for comparison in screened.comparisons {
-      cents = difference(comparison.countable, screened.old_income()) else continue
+    for row in screened.rows {
+      cents = difference(row.countable, screened.old_income()) else continue
       if cents.abs() > (largest?.cents else 0).abs() { largest = Moved { applicant, cents } }
     }
   }
@@ -228,11 +224,11 @@ fn what_to_ask(screened: Screened) -> Text {
   paragraph(lines)
 }
 
-pub fn summary(results: [Screened], policy: Policy, shows_differences: Bool = false) -> Text {
+pub fn summary(results: [Screened], policy: Policy, compare: Bool = false) -> Text {
   var totals = tally(results)
-  if shows_differences { totals.add(largest_difference_line(results)) }
+  if compare { totals.add(largest_difference_line(results)) }
 
-  var sections: List<Text> = [results_table(results, policy, shows_differences), totals]
+  var sections: List<Text> = [results_table(results, policy, compare), totals]
   for screened in results {
     if screened.verdict == :undecided { sections.push(what_to_ask(screened)) }
   }
@@ -264,17 +260,17 @@ fn cap_lines(costs: [Entry], caps: Caps) -> List<Text> {
   lines
 }
 
-fn new_working(comparison: Comparison) -> Text {
-  against = "{monthly_range(comparison.countable)} against {dollars(comparison.monthly_limit)}"
-  row = "household of {comparison.size}, {against}"
-  ceiling = comparison.monthly_ceiling else return row
-  "{row}; gross {monthly_range(comparison.gross)} against a ceiling of {dollars(ceiling)}"
+fn new_working(row: SizeRow) -> Text {
+  against = "{monthly_range(row.countable)} against {dollars(row.monthly_limit)}"
+  line = "household of {row.size}, {against}"
+  ceiling = row.monthly_ceiling else return line
+  "{line}; gross {monthly_range(row.gross)} against a ceiling of {dollars(ceiling)}"
 }
 
 fn old_working(screened: Screened) -> Text {
-  before = screened.old_figures
+  figures = screened.old_figures
     else return "figures withheld, since it doesn't leave out the opposing party"
-  "household of {before.household_size}, {dollars(before.income)} against {dollars(before.limit)}"
+  "household of {figures.household_size}, {dollars(figures.income)} against {dollars(figures.limit)}"
 }
 
 // How one applicant's verdict was reached.
@@ -295,7 +291,7 @@ pub fn working(screened: Screened, policy: Policy) -> Text {
   if policy.caps is some(caps) { lines.append(cap_lines(case.deductions, caps)) }
 
   lines.push("  New: {screened.verdict.name}")
-  for comparison in screened.comparisons { lines.push("    {new_working(comparison)}") }
+  for row in screened.rows { lines.push("    {new_working(row)}") }
 
   lines.push("  Old: {screened.old_verdict.name}")
   lines.push("    {old_working(screened)}")

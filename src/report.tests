@@ -4,7 +4,7 @@ import ./helpers { applicant, between, monthly, partner }
 const office = Policy([1000, 1500])
 
 fn screened(take case: Case) -> Screened {
-  before = OldResult {
+  old_result = OldResult {
     is_eligible: true,
     household_size: 1,
     counts_opposing_party: false,
@@ -12,7 +12,7 @@ fn screened(take case: Case) -> Screened {
     limit: 1000,
   }
 
-  Screened(case, before, office)
+  Screened(case, old_result, office)
 }
 
 test "dollars have commas and two places" {
@@ -70,7 +70,7 @@ fn all_printed(typed: Str) -> Text {
   other = Person { ..partner([open]), name: "other <{typed}>" }
   known = Case { ..applicant([monthly(between(5, 5))]), id: "id <{typed}>", name: "name <{typed}>" }
   results = [screened(known), screened(Case { ..known, income: [open], people: [other] })]
-  summary(results, office, shows_differences: true) + working(results[1], office)
+  summary(results, office, compare: true) + working(results[1], office)
 }
 
 // A table's padding depends on how wide its cells are.

@@ -6,7 +6,7 @@ import ./case { Case, DeductionKind, Entry, Estimate, Person }
 import ./policy { Policy }
 import ./python { OldResult }
 import ./questions { Question }
-import ./screening { Comparison, Verdict }
+import ./screening { SizeRow, Verdict }
 import ./truth {
   Truth, could_be, could_be_over, could_qualify, differ_only_in_opposing_income, is_itemized_from,
   lacks_income,
@@ -15,10 +15,10 @@ import ./truth {
 pub type Screened {
   pub readonly case: Case,
   pub readonly old_verdict: Verdict,
-  // This is none if they could hold an opposing party's income.
+  // The old screener's size, income and limit, or none if it may have counted an opposing party.
   pub readonly old_figures: OldResult?,
   pub readonly verdict: Verdict,
-  pub readonly comparisons: List<Comparison>,
+  pub readonly rows: List<SizeRow>,
   pub readonly to_ask: List<Question>,
 }
   claim every person in @case.people {
@@ -34,7 +34,7 @@ pub spec fn differ_only_in_old_figures(a: Screened, b: Screened) -> Bool {
   a.case == b.case
     and a.old_verdict == b.old_verdict
     and a.verdict == b.verdict
-    and a.comparisons == b.comparisons
+    and a.rows == b.rows
     and a.to_ask == b.to_ask
 }
 
@@ -66,14 +66,18 @@ pub fn itemized(take case: Case, policy: Policy) -> Case {
   case
 }
 
-pub fn Screened.new(take known: Case, before: OldResult, policy: Policy) -> Screened {
+pub fn Screened.new(take known: Case, old_result: OldResult, policy: Policy) -> Screened {
   require policy.limits.size > known.people.size
 
-  // What's kept for the report is true of the case as it was read, and itemized.
   spec whole = itemized(old known, policy)
+
+  // The user's rules come first. These are for the verdict, given the case as it was read: it's
+  // decided just when the open facts can't change it, and missing income never passes.
   claim (result.verdict == :eligible) == not could_be_over(whole, policy)
   claim (result.verdict == :ineligible) == not could_qualify(whole, policy)
   claim if lacks_income((old known).income, (old known).people) { result.verdict != :eligible }
+
+  // Just the undecided have questions, and each answer gives the verdict that's promised.
   claim result.to_ask.is_empty() == (result.verdict != :undecided)
   claim every question in result.to_ask {
     every real: Truth {
@@ -81,18 +85,23 @@ pub fn Screened.new(take known: Case, before: OldResult, policy: Policy) -> Scre
     }
   }
 
+  // The old verdict is the old screener's. So are the old figures, which are withheld just when it
+  // may have counted an opposing party.
+  claim result.old_verdict == if old_result.is_eligible { :eligible } else { :ineligible }
+  claim (result.old_figures is none)
+    == (old_result.counts_opposing_party or opponent_may_stay(old known))
+  claim if result.old_figures is some(figures) { figures == old_result }
+
+  // The rest are only here for other proofs. They carry the claims of screening.stet and
+  // questions.stet over to what's kept, and say that none of it comes from the old screener.
   claim result.case == without_opposing_income(whole)
   claim result.verdict == screening.verdict(result.case, policy)
-  claim result.comparisons == screening.compare(result.case, policy)
+  claim result.rows == screening.size_rows(result.case, policy)
   claim result.to_ask == questions.to_settle(result.case, policy)
-  claim result.old_verdict == if before.is_eligible { :eligible } else { :ineligible }
-  claim (result.old_figures is none)
-    == (before.counts_opposing_party or opponent_may_stay(old known))
-  claim if result.old_figures is some(figures) { figures == before }
 
   case = without_opposing_income(itemized(known, policy))
   verdict = screening.verdict(case, policy)
-  comparisons = screening.compare(case, policy)
+  rows = screening.size_rows(case, policy)
   to_ask = questions.to_settle(case, policy)
 
   // This goes by their nights and never by their income, or a figure's being there would say that
@@ -100,10 +109,10 @@ pub fn Screened.new(take known: Case, before: OldResult, policy: Policy) -> Scre
   may_stay = case.people.any(person => person.is_opposing_party and person.nights.high != 0)
   Screened {
     case,
-    old_verdict: if before.is_eligible { :eligible } else { :ineligible },
-    old_figures: if may_stay or before.counts_opposing_party { none } else { before },
+    old_verdict: if old_result.is_eligible { :eligible } else { :ineligible },
+    old_figures: if may_stay or old_result.counts_opposing_party { none } else { old_result },
     verdict,
-    comparisons,
+    rows,
     to_ask,
   }
 }

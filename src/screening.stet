@@ -15,8 +15,9 @@ import ./truth {
 
 pub type Verdict = eligible | ineligible | undecided
 
-// One size that the household could be, with its yearly income and what that's held to.
-pub data Comparison {
+// One size that the household could be, with its yearly income and what that's held to. The report
+// has a row for each.
+pub data SizeRow {
   size: Size,
   gross: Range,
   countable: Range,
@@ -24,7 +25,7 @@ pub data Comparison {
   monthly_ceiling: Natural?,
 }
 
-pub fn compare(case: Case, policy: Policy) -> List<Comparison> {
+pub fn size_rows(case: Case, policy: Policy) -> List<SizeRow> {
   require policy.limits.size > case.people.size
 
   // The true size has a row, with that size's limit, and ranges that hold the true incomes.
@@ -58,7 +59,7 @@ pub fn compare(case: Case, policy: Policy) -> List<Comparison> {
     size = possible.smallest + k
     gross = possible.incomes[k]
     monthly_ceiling = policy.ceiling(size - 1)
-    Comparison {
+    SizeRow {
       size,
       gross,
       countable: gross.countable(allowed, monthly_ceiling),
@@ -77,10 +78,10 @@ pub fn compare(case: Case, policy: Policy) -> List<Comparison> {
   rows
 }
 
-fn Comparison.yearly_limit(self) -> i128 { i128(@monthly_limit) * 12 }
-fn Comparison.is_over(self) -> Bool { @countable.low > @yearly_limit() }
+fn SizeRow.yearly_limit(self) -> i128 { i128(@monthly_limit) * 12 }
+fn SizeRow.is_over(self) -> Bool { @countable.low > @yearly_limit() }
 
-fn Comparison.is_within(self) -> Bool {
+fn SizeRow.is_within(self) -> Bool {
   @countable.high is some(highest) and highest <= @yearly_limit()
 }
 
@@ -106,21 +107,21 @@ pub fn verdict(case: Case, policy: Policy) -> Verdict {
     result != :undecided
   }
 
-  comparisons = compare(case, policy)
-  prove every row in comparisons {
+  rows = size_rows(case, policy)
+  prove every row in rows {
     if not row.is_over() { could_qualify(case, policy) }
   } by {
     prove can_happen(case, policy, row, Aim { is_up: false, plenty: 0 })
   }
 
-  prove every row in comparisons {
+  prove every row in rows {
     if not row.is_within() { could_be_over(case, policy) }
   } by {
     prove can_happen(case, policy, row, Aim { is_up: true, plenty: row.monthly_limit * 12 + 1 })
   }
 
-  if comparisons.all(comparison => comparison.is_within()) { return :eligible }
-  if comparisons.all(comparison => comparison.is_over()) { :ineligible } else { :undecided }
+  if rows.all(row => row.is_within()) { return :eligible }
+  if rows.all(row => row.is_over()) { :ineligible } else { :undecided }
 }
 
 // The opposing party's income changes no figure and no verdict, whatever it is, and known or not.
@@ -131,6 +132,6 @@ pub proof fn opposing_income_is_ignored(a: Case, b: Case, policy: Policy) {
     a.people[i] == b.people[i] or (a.people[i].is_opposing_party and b.people[i].is_opposing_party)
   }
 
-  claim compare(a, policy) == compare(b, policy)
+  claim size_rows(a, policy) == size_rows(b, policy)
   claim verdict(a, policy) == verdict(b, policy)
 }

@@ -35,8 +35,8 @@ test "nobody is turned away while a deduction could bring them under" {
 test "the opposing party adds neither income nor a person" {
   theirs = each(earning(9000), [monthly(Estimate.unknown())])
   opponent = Person { ..partner(theirs), is_opposing_party: true }
-  expect compare(applicant(earning(900), [opponent]), office)
-    == compare(applicant(earning(900)), office)
+  expect size_rows(applicant(earning(900), [opponent]), office)
+    == size_rows(applicant(earning(900)), office)
 }
 
 test "an uncertain member's income goes with the larger limit" {
@@ -49,7 +49,7 @@ test "an uncertain member's income goes with the larger limit" {
 test "a size that's reached in two ways covers both" {
   unsure = between(100, 200)
   people = [child(unsure, earning(10)), child(unsure, earning(30))]
-  expect compare(applicant([], people), office).map(each => (each.size, each.countable)) == [
+  expect size_rows(applicant([], people), office).map(each => (each.size, each.countable)) == [
     (1, Range { low: 0, high: 0 }),
     (2, Range { low: 120, high: 360 }),
     (3, Range { low: 480, high: 480 }),

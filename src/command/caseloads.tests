@@ -19,7 +19,7 @@ test "every printed line is the one that's worked out by hand" (seed: u32) with 
     expect run_command("limits applicants{office.flags()}")
       == CommandResult { stdout: by_hand.summary(office) }
     expect run_command("limits applicants{office.flags()} --compare")
-      == CommandResult { stdout: by_hand.summary(office, compares: true) }
+      == CommandResult { stdout: by_hand.summary(office, compare: true) }
     for applicant in office.applicants {
       explain = "limits applicants{office.flags()} --explain {applicant.id}"
       working = CommandResult { stdout: by_hand.working(office, applicant) }
@@ -82,7 +82,7 @@ test "the same caseload is right with each option, which changes some of its ver
 
 test "a large invented caseload has every kind of difference, and each is right" with scenarios {
   office = invented.office(1, 600, each(Uses.all))
-  expected = by_hand.summary(office, compares: true)
+  expected = by_hand.summary(office, compare: true)
   for words in [" +$", " -$", " $0.00\n", "0           -\n", "-           -\n"] {
     expect expected.contains(words)
   }
