@@ -9,6 +9,7 @@ import ./intake
 import ./policy { Policy }
 import ./python { OldScreener, TableRules }
 import ./report
+import ./report/explain { working }
 import ./results { Screened }
 import ./tables { Tables }
 
@@ -63,7 +64,7 @@ fn screen(take cases: List<Case>, policy: Policy, files: Files) -> List<Screened
 fn explain(results: [Screened], policy: Policy, id: Str) -> Text {
   screened = results.first_where(each => each.case.id == id)
     else fail Failure.bad_input("no applicant has the id {id}")
-  report.working(screened, policy)
+  working(screened, policy)
 }
 
 fn run(options: Options) {

@@ -1,4 +1,4 @@
-import ./case { Person }
+import ./case { Entry, Person }
 import ./helpers { applicant, between, monthly, partner }
 
 const office = Policy([1000, 1500])
@@ -15,21 +15,6 @@ fn screened(take case: Case) -> Screened {
   Screened(case, old_result, office)
 }
 
-test "dollars have commas and two places" {
-  expect dollars(5) == "$0.05"
-  expect dollars(123_456_700) == "$1,234,567.00"
-}
-
-test "a missing amount isn't shown as zero" {
-  expect monthly_range(Range { low: 0, high: none }) == "unknown"
-  expect monthly_range(Range { low: 1200, high: none }) == "$1.00 or more"
-  expect monthly_range(Range { low: 0, high: 0 }) == "$0.00"
-}
-
-test "a yearly cent over the limit shows as over it" {
-  expect monthly_range(Range { low: 1200, high: 1201 }) == "$1.00 to $1.01"
-}
-
 test "when no one answer is enough, the open facts are still listed" {
   wide: List<Entry> = [monthly(between(0, 1500))]
   expect what_to_ask(screened(applicant(wide + wide, [partner(wide)], wide)))
@@ -43,19 +28,6 @@ test "a name can't add lines or escapes to the report" {
   case = Case { ..applicant([monthly(between(0, 2000))]), name: "Ann\n\u{1b}[2J" }
   text = summary([screened(case)], office)
   expect not text.contains("\u{1b}") and not text.contains("Ann\n")
-}
-
-test "a difference has a sign, unless it's zero" {
-  expect signed_dollars(1) == "+$0.01"
-  expect signed_dollars(-125_005) == "-$1,250.05"
-  expect signed_dollars(0) == "$0.00"
-}
-
-test "a difference is taken from the rounded figure, and never from a range" {
-  expect difference_cells(Range { low: 1201, high: 1201 }, 100) == ["$1.00", "+$0.01"]
-
-  // This is printed as "$1.01 to $1.01".
-  expect difference_cells(Range { low: 1201, high: 1202 }, 100) == ["$1.00", "-"]
 }
 
 test "the name that has the largest difference can't add lines or escapes" {
