@@ -65,10 +65,8 @@ proof fn summary_ignores_old_figures(a: Screened, b: Screened, policy: Policy) {
 
   prove if tally([a]) returns x and tally([b]) returns y { x == y }
   prove if what_to_ask(a) returns x and what_to_ask(b) returns y { x == y }
-  prove if results_table([a], policy, false) returns x
-      and results_table([b], policy, false) returns y {
-    x == y
-  }
+
+  columns.table_ignores_old_figures(a, b, policy)
 }
 
 // Nor does it change what --compare or --explain prints. If no opposing party stays a night, that

@@ -13,23 +13,21 @@ fn difference(countable: Range, old_income: i128?) -> i128? {
   monthly_cents(countable.low) - try old_income
 }
 
-pub fn difference_cells(countable: Range, old_income: i128?) -> List<Text> {
-  claim result.size == 2
+pub fn old_income_cell(old_income: i128?) -> Text {
+  claim result == if old_income is some(old_cents) { dollars(old_cents) } else { "-" }
 
+  old_income.map(cents => dollars(cents)) else "-"
+}
+
+pub fn difference_cell(countable: Range, old_income: i128?) -> Text {
   // The old income and the difference add up to just what's printed as the monthly income.
   claim if old_income is some(old_cents) and difference(countable, old_income) is some(moved) {
-    result[0] == dollars(old_cents)
-      and result[1] == signed_dollars(moved)
-      and monthly_range(countable) == dollars(old_cents + moved)
+    result == signed_dollars(moved) and monthly_range(countable) == dollars(old_cents + moved)
   }
 
-  claim if difference(countable, old_income) is none { result[1] == "-" }
-  claim result[0] == if old_income is some(old_cents) { dollars(old_cents) } else { "-" }
+  claim if difference(countable, old_income) is none { result == "-" }
 
-  [
-    old_income.map(cents => dollars(cents)) else "-",
-    difference(countable, old_income).map(cents => signed_dollars(cents)) else "-",
-  ]
+  difference(countable, old_income).map(cents => signed_dollars(cents)) else "-"
 }
 
 // A difference in the table, and the position of the applicant whose row it's on.
