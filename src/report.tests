@@ -1,5 +1,7 @@
-import ./case { Entry, Person }
+import ./case { Case, Entry, Person }
 import ./helpers { applicant, between, monthly, partner }
+import ./python { OldResult }
+import ./report/explain { working }
 
 const office = Policy([1000, 1500])
 

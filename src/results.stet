@@ -1,7 +1,7 @@
 // All that the report may know about one applicant.
 //
 // The opposing party's income is dropped here, before anything is worked out, so no figure,
-// question or line of the report can depend on it.
+// question or line of the report can depend on it. opposing_income.stet proves that.
 import ./case { Case, DeductionKind, Entry, Estimate, Person }
 import ./policy { Policy }
 import ./python { OldResult }

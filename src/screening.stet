@@ -123,15 +123,3 @@ pub fn verdict(case: Case, policy: Policy) -> Verdict {
   if rows.all(row => row.is_within()) { return :eligible }
   if rows.all(row => row.is_over()) { :ineligible } else { :undecided }
 }
-
-// The opposing party's income changes no figure and no verdict, whatever it is, and known or not.
-pub proof fn opposing_income_is_ignored(a: Case, b: Case, policy: Policy) {
-  require policy.limits.size > a.people.size and a.people.size == b.people.size
-  require a.income == b.income and a.deductions == b.deductions
-  require every i in 0..a.people.size {
-    a.people[i] == b.people[i] or (a.people[i].is_opposing_party and b.people[i].is_opposing_party)
-  }
-
-  claim size_rows(a, policy) == size_rows(b, policy)
-  claim verdict(a, policy) == verdict(b, policy)
-}
