@@ -1,5 +1,6 @@
-// The helpers that tests share, in three groups: cases, files, and running the command.
+// The helpers that tests share, in four groups: cases, files, running the command and Unicode.
 import json
+import unicode
 import server/scenarios { CommandResult, run_command, write_file }
 import ./case { Case, Entry, Estimate, Natural, Person }
 import ./invented { Office }
@@ -98,4 +99,20 @@ pub fn expect_report(applicants: Str, options: Str, printed: Str, caps: Str = of
 
 pub fn refused(message: Str) -> CommandResult {
   CommandResult { exit_code: 1, stderr: "screen: {message}\n" }
+}
+
+// Trying every character of a kind.
+
+// The characters that have a Unicode property, and don't keep the rule.
+pub fn exceptions(property: Str, rule: fn(Char) -> Bool) -> List<Char> {
+  ranges = unicode.property_ranges(property) else panic("the property exists")
+  var found = List<Char>()
+  for range in ranges.chunks(2) {
+    for code in range[0]..=range[1] {
+      c = Char.of(u32(code)) else panic("the property has no surrogates")
+      if not rule(c) { found.push(c) }
+    }
+  }
+
+  found
 }

@@ -3,7 +3,6 @@
 // Whatever is left out or null is unknown. A field with a name that isn't known is refused, so that
 // a misspelled `opposing_party` can't put that person's income in.
 import json { Node }
-import unicode
 import ./case {
   Case, DeductionKind, Entry, Estimate, Frequency, Natural, Person, Relationship, Weeks,
 }
@@ -11,6 +10,7 @@ import ./form {
   has_no_top, is_case_in, is_person_in, item_count, keeps_kinds, leaves_out_a_payment,
   leaves_out_an_amount, leaves_out_a_deduction, leaves_out_income,
 }
+import ./names { is_invisible, name_key }
 import ./truth { has_missing }
 
 const most_nights = 366
@@ -40,46 +40,6 @@ pub fn read_cases(source: [u8]) -> List<Case> {
   }
 
   cases
-}
-
-// Two names have the same key if a caseworker would read them as one: they differ only in capitals,
-// in what's between their words, in characters that don't show, or in the style of a letter.
-fn name_key(name: Str) -> Text {
-  var plain = "", base: Char = ' '
-  for c in unicode.fold_full(unicode.nfkd(name)).chars {
-    if is_unseen(c) { continue }
-
-    if unicode.category(c) == :nonspacing_mark {
-      if mark_counts(base, c) { plain.push_char(c) }
-    } else {
-      base = plain_char(c)
-      plain.push_char(base)
-    }
-  }
-
-  unicode.name_key(unicode.words(plain).join(" "))
-}
-
-fn is_unseen(c: Char) -> Bool {
-  unicode.is_default_ignorable(c) or (unicode.category(c) == :control and not c.is_space())
-}
-
-// Every sign becomes a space, so there's no list of apostrophes and dashes to keep complete.
-fn plain_char(c: Char) -> Char {
-  match c {
-    'ı' => 'i'                                 // Both have the capital I.
-    '\u{2b9}'..='\u{2bf}' | '\u{a78c}' => ' '  // Unicode calls these apostrophes letters.
-    else => if unicode.is_punctuation_or_symbol(c) { ' ' } else { c }
-  }
-}
-
-fn mark_counts(base: Char, mark: Char) -> Bool {
-  match (base, mark) {
-    (' ', _) => false                // A loose accent, typed for an apostrophe.
-    ('i', '\u{307}') => false        // The dot that Turkish keeps on a capital i.
-    ('α'..='ω', '\u{301}') => false  // The accent that Greek leaves off its capitals.
-    else => true
-  }
 }
 
 spec fn are_apart(applicant: Str, people: [Person]) -> Bool {
@@ -272,6 +232,6 @@ fn items_of(list: Node) -> List<Node> {
 
 fn read_words(node: Node) -> Text {
   words = node.text()
-  if words.chars.all(c => c.is_space() or is_unseen(c)) { fail node.error("can't be blank") }
+  if is_invisible(words) { fail node.error("can't be blank") }
   words
 }

@@ -1,4 +1,4 @@
-import ./helpers { ann_with, between }
+import ./helpers { ann_with, between, exceptions }
 
 fn with_income(entry: Str) -> Text { ann_with(income: "[{entry}]") }
 
@@ -8,6 +8,12 @@ fn with_child(fields: Str) -> Text {
 
 fn with_amount(amount: Str) -> Text {
   with_income(`{"source": "pay", "per": "week", "amount": ` + amount + "}")
+}
+
+fn with_names(opponent: Str, other: Str) -> Text {
+  first = json.object().text("name", opponent).text("relationship", "partner")
+  second = json.object().text("name", other).text("relationship", "partner")
+  ann_with(people: "[{first.bool("opposing_party", true).finish()}, {second.finish()}]")
 }
 
 fn amount_of(amount: Str) -> Estimate { read_cases(with_amount(amount))[0].income[0].amount }
@@ -99,12 +105,6 @@ test "nobody is listed twice" {
   expect refusal("[{one}, {one}]") == "[1].id: is another applicant's too"
 }
 
-fn with_names(opponent: Str, other: Str) -> Text {
-  first = json.object().text("name", opponent).text("relationship", "partner")
-  second = json.object().text("name", other).text("relationship", "partner")
-  ann_with(people: "[{first.bool("opposing_party", true).finish()}, {second.finish()}]")
-}
-
 test "the opposing party can't be listed again under a name that reads the same" {
   (opponent, again) = each(
     ("Rex Vale", "Rex  Vale"),
@@ -127,54 +127,6 @@ test "the opposing party can't be listed again under a name that reads the same"
     == "[0].people[1].name: is already listed in this case"
   expect refusal(with_names(again, opponent))
     == "[0].people[1].name: is already listed in this case"
-}
-
-// The characters that have a Unicode property, and don't keep the rule.
-fn exceptions(property: Str, rule: fn(Char) -> Bool) -> List<Char> {
-  ranges = unicode.property_ranges(property) else panic("the property exists")
-  var found = List<Char>()
-  for range in ranges.chunks(2) {
-    for code in range[0]..=range[1] {
-      c = Char.of(u32(code)) else panic("the property has no surrogates")
-      if not rule(c) { found.push(c) }
-    }
-  }
-
-  found
-}
-
-test "no letter's capital makes another name" {
-  expect exceptions("Cased_Letter", c => {
-    name = "a{c}a"
-    name_key(unicode.upper(name)) == name_key(name) == name_key(unicode.lower(name))
-  }) == []
-}
-
-// People type all sorts of signs and loose accents for these two.
-test "no sign in place of an apostrophe or a dash makes another name" {
-  usual = each("O'Vale", "O-Vale")
-  property = each("Dash", "Quotation_Mark", "Other_Punctuation", "Modifier_Symbol")
-  expect exceptions(property, c => name_key("O{c}Vale") == name_key(usual)) == []
-}
-
-test "no space, and no character that doesn't show, makes another name" {
-  property = each("White_Space", "Control", "Default_Ignorable_Code_Point")
-  expect exceptions(property, c => {
-    name_key("{c}Li{c}{c}Na{c}") == name_key(if c.is_space() { "Li Na" } else { "LiNa" })
-  }) == []
-}
-
-// Unicode calls these letters: the saltillo, which is an apostrophe, and Arabic's loose accents.
-fn is_really_a_sign(c: Char) -> Bool {
-  c is '\u{a78b}' | '\u{a78c}' or unicode.nfkd("{c}").starts_with(" ")
-}
-
-test "one more letter or digit, in any script, makes another name" {
-  property = each("Cased_Letter", "Other_Letter", "Number")
-  expect exceptions(property, c => {
-    (name_key("Li{c}") == name_key("Li"))
-      == (unicode.is_default_ignorable(c) or is_really_a_sign(c))
-  }) == []
 }
 
 test "names that read differently are different people" {
