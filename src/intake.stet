@@ -114,7 +114,11 @@ fn read_income(node: Node) -> List<Entry> {
   if not node.has_value() { return [Entry.unasked("total income")] }
 
   sources = items_of(node)
-  labels = told_apart(sources.map(source => read_source(source)))
+  labels = told_apart(sources.map(source => {
+    check_income_fields(source)
+    read_words(source.at("source"))
+  }))
+
   var entries = List<Entry>()
   for at, source in sources {
     invariant if node.is_in_fully_parsed_doc() {
@@ -122,9 +126,9 @@ fn read_income(node: Node) -> List<Entry> {
     }
 
     if is_regular(source) {
-      entries.push(read_regular(source, labels[at]))
+      entries.push(read_amount_and_per(source, labels[at]))
     } else {
-      entries.append(read_irregular(source, labels[at]))
+      entries.append(read_payments(source, labels[at]))
     }
   }
 
@@ -135,8 +139,7 @@ fn is_regular(source: Node) -> Bool {
   source.get("payments") is none and source.get("weeks") is none
 }
 
-// Checks the names of an income's fields, and returns its label.
-fn read_source(node: Node) -> Text {
+fn check_income_fields(node: Node) {
   if is_regular(node) {
     node.deny_unknown_names(["source", "amount", "per"])
   } else if node.get("amount") is not none or node.get("per") is not none {
@@ -144,8 +147,6 @@ fn read_source(node: Node) -> Text {
   } else {
     node.deny_unknown_names(["source", "payments", "weeks"])
   }
-
-  read_words(node.at("source"))
 }
 
 fn read_deductions(node: Node) -> List<Entry> {
@@ -156,19 +157,25 @@ fn read_deductions(node: Node) -> List<Entry> {
   if not node.has_value() { return [Entry.unasked("total deductions")] }
 
   costs = items_of(node)
-  kinds = costs.map(cost => read_kind(cost))
+  kinds = costs.map(cost => {
+    cost.deny_unknown_names(["kind", "amount", "per"])
+    read_kind(cost.at("kind"))
+  })
+
   labels = told_apart(kinds.map(kind => "{kind.label}"))
-  List.filled_by(costs.size, at => Entry { ..read_regular(costs[at], labels[at]), kind: kinds[at] })
+  List.filled_by(costs.size, at => Entry {
+    ..read_amount_and_per(costs[at], labels[at]),
+    kind: kinds[at],
+  })
 }
 
-// Checks the names of a deduction's fields, and returns its kind.
 fn read_kind(node: Node) -> DeductionKind {
-  node.deny_unknown_names(["kind", "amount", "per"])
-  DeductionKind.from_name(node.at("kind").text()) else fail node.at("kind")
-    .error("must be child_support, dependent_care, medical or work_expenses")
+  DeductionKind.from_name(node.text())
+    else fail node.error("must be child_support, dependent_care, medical or work_expenses")
 }
 
-fn read_regular(node: Node, label: Str) -> Entry {
+// Reads those two fields of an income or a deduction. The caller has refused any unknown field.
+fn read_amount_and_per(node: Node, label: Str) -> Entry {
   claim if succeeds {
     (result.amount.high is none) == has_no_top(node.at("amount"))
   }
@@ -179,7 +186,7 @@ fn read_regular(node: Node, label: Str) -> Entry {
 }
 
 // An empty list of payments is refused, since it may be a form that was never filled in.
-fn read_irregular(node: Node, label: Str) -> List<Entry> {
+fn read_payments(node: Node, label: Str) -> List<Entry> {
   claim if succeeds and node.is_in_fully_parsed_doc() {
     has_missing(result) == leaves_out_a_payment(node) and node.get("payments") is not none
   }
