@@ -10,7 +10,7 @@ import ./screening { Verdict }
 import ./truth {
   TrueEntry, TruePerson, Truth, allows, could_be, could_be_over, could_qualify, deductible,
   least_paid, true_paid, up_to_cap, entries_allow, in_a_year, is_member, member_count,
-  members_income, person_allows, qualifies, true_total,
+  members_income, person_allows, qualifies, is_included, true_sum,
 }
 
 spec fn with_cents(entries: [TrueEntry], at: Int, cents: Int) -> List<TrueEntry> {
@@ -50,16 +50,13 @@ spec fn all_lean(fact: Fact, answers: Estimate, answer: Int, is_better: Bool) ->
   }
 }
 
-proof fn total_follows_an_amount(entries: [TrueEntry], at: Int, cents: Int) {
+proof fn total_follows_an_amount(entries: [TrueEntry], at: Int, cents: Int, only: DeductionKind?) {
   require 0 <= at < entries.size and cents >= 0 and entries[at].cents >= 0
 
-  claim if cents >= entries[at].cents {
-    true_total(with_cents(entries, at, cents)) >= true_total(entries)
-  }
-
-  claim if cents <= entries[at].cents {
-    true_total(with_cents(entries, at, cents)) <= true_total(entries)
-  }
+  spec before = true_sum(entries, only)
+  spec after = true_sum(with_cents(entries, at, cents), only)
+  claim if cents >= entries[at].cents or not is_included(entries[at].kind, only) { after >= before }
+  claim if cents <= entries[at].cents or not is_included(entries[at].kind, only) { after <= before }
 
   // Rounding keeps the order, both ways.
   entry = entries[at]
@@ -72,25 +69,6 @@ proof fn total_follows_an_amount(entries: [TrueEntry], at: Int, cents: Int) {
   }
 }
 
-proof fn kind_follows_an_amount(costs: [TrueEntry], at: Int, cents: Int, kind: DeductionKind) {
-  require 0 <= at < costs.size and cents >= 0 and costs[at].cents >= 0
-
-  spec before = true_paid(costs, kind)
-  spec after = true_paid(with_cents(costs, at, cents), kind)
-  claim if cents >= costs[at].cents or costs[at].kind != kind { after >= before }
-  claim if cents <= costs[at].cents or costs[at].kind != kind { after <= before }
-
-  // Rounding keeps the order, both ways.
-  cost = costs[at]
-  prove if cents >= cost.cents {
-    in_a_year(cents, cost.period) >= in_a_year(cost.cents, cost.period)
-  }
-
-  prove if cents <= cost.cents {
-    in_a_year(cents, cost.period) <= in_a_year(cost.cents, cost.period)
-  }
-}
-
 proof fn deductible_follows_an_amount(costs: [TrueEntry], at: Int, cents: Int, caps: Caps?) {
   require 0 <= at < costs.size and cents >= 0 and costs[at].cents >= 0
 
@@ -98,11 +76,11 @@ proof fn deductible_follows_an_amount(costs: [TrueEntry], at: Int, cents: Int, c
   claim if cents >= costs[at].cents { after >= deductible(costs, caps) }
   claim if cents <= costs[at].cents { after <= deductible(costs, caps) }
 
-  total_follows_an_amount(costs, at, cents)
-  kind_follows_an_amount(costs, at, cents, :child_support)
-  kind_follows_an_amount(costs, at, cents, :dependent_care)
-  kind_follows_an_amount(costs, at, cents, :medical)
-  kind_follows_an_amount(costs, at, cents, :work_expenses)
+  total_follows_an_amount(costs, at, cents, only: none)
+  total_follows_an_amount(costs, at, cents, only: :child_support)
+  total_follows_an_amount(costs, at, cents, only: :dependent_care)
+  total_follows_an_amount(costs, at, cents, only: :medical)
+  total_follows_an_amount(costs, at, cents, only: :work_expenses)
 }
 
 proof fn any_answer_can_happen(case: Case, real: Truth, fact: Fact, answer: Natural) {
@@ -127,9 +105,10 @@ proof fn verdict_carries_over(
   claim qualifies(with_answer(real, fact, answer), policy) == qualifies(real, policy)
 
   match fact {
-    :own_income(at) => total_follows_an_amount(real.income, at, answer)
+    :own_income(at) => total_follows_an_amount(real.income, at, answer, only: none)
     :nights(_) => {}
-    :their_income(person, at) => total_follows_an_amount(real.people[person].income, at, answer)
+    :their_income(person, at) =>
+      total_follows_an_amount(real.people[person].income, at, answer, only: none)
     :deduction(at) => deductible_follows_an_amount(real.deductions, at, answer, policy.caps)
   }
 }
@@ -249,7 +228,7 @@ proof fn capped_answer_changes_nothing(
       up_to_cap(changed.deductions, kind, caps) == up_to_cap(real.deductions, kind, caps)
     } by {
       // The other kinds don't move, and this one is at its cap both before and after.
-      kind_follows_an_amount(real.deductions, at, answer, kind)
+      total_follows_an_amount(real.deductions, at, answer, only: kind)
       pays_at_least(case.deductions, real.deductions, kind)
       pays_at_least(case.deductions, changed.deductions, kind)
     }

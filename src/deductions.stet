@@ -1,44 +1,10 @@
 // Works out how much of what a household pays may be deducted. Amounts are in cents a year.
 import ./case { DeductionKind, Entry }
-import ./extremes {
-  Aim, entries_at_end, entries_reach_their_end, is_paid_for, kind_reaches_its_end,
-}
+import ./extremes { Aim, entries_at_end, entries_reach_their_end }
 import ./income { Range }
 import ./policy { Caps }
 import ./truth {
-  TrueEntry, are_exact_or_capped, deductible, entries_allow, in_a_year, reaches_cap, true_paid,
-  up_to_cap,
-}
-
-fn paid(entries: [Entry], kind: DeductionKind) -> Range {
-  claim every real: List<TrueEntry> {
-    if entries_allow(entries, real) { result.covers(true_paid(real, kind)) }
-  }
-
-  claim is_paid_for(result, entries, kind)
-  claim if every entry in entries { entry.kind != kind or entry.amount.high == entry.amount.low } {
-    result.high == result.low
-  }
-
-  var sum = Range { low: 0, high: 0 }
-  for at, entry in entries {
-    invariant every real: List<TrueEntry> {
-      if entries_allow(entries, real) { sum.covers(true_paid(real[..at], kind)) }
-    }
-
-    if entry.kind != kind { continue }
-
-    amount = income.yearly(entry)
-
-    // Rounding keeps the order. The prover can find this alone, but only by a long search.
-    prove every real: List<TrueEntry> {
-      if entries_allow(entries, real) { amount.covers(in_a_year(real[at].cents, real[at].period)) }
-    }
-
-    sum = sum.plus(amount)
-  }
-
-  sum
+  TrueEntry, are_exact_or_capped, deductible, entries_allow, reaches_cap, true_paid, up_to_cap,
 }
 
 // All the entries of one kind are added up first, and share its cap.
@@ -53,11 +19,11 @@ pub fn after_cap(entries: [Entry], kind: DeductionKind, caps: Caps) -> Range {
 
   claim if are_exact_or_capped(entries, caps) { result.high == result.low }
 
-  sum = paid(entries, kind)
+  sum = income.total(entries, only: kind)
   prove every aim: Aim {
     aim.is_met_by(true_paid(entries_at_end(entries, aim), kind), sum)
   } by {
-    kind_reaches_its_end(entries, kind, sum, aim)
+    entries_reach_their_end(entries, sum, aim, only: kind)
   }
 
   cap = i128(caps.get(kind) else return sum) * 12
@@ -81,7 +47,7 @@ pub fn allowed(entries: [Entry], caps: Caps?) -> Range {
     prove every aim: Aim {
       aim.is_met_by(deductible(entries_at_end(entries, aim), none), sum)
     } by {
-      entries_reach_their_end(entries, sum, aim)
+      entries_reach_their_end(entries, sum, aim, only: none)
     }
 
     return sum
@@ -96,5 +62,5 @@ pub fn allowed(entries: [Entry], caps: Caps?) -> Range {
 pub fn is_used_up(entries: [Entry], kind: DeductionKind, caps: Caps?) -> Bool {
   claim result == reaches_cap(entries, kind, caps)
 
-  caps?.get(kind) is some(cap) and paid(entries, kind).low >= i128(cap) * 12
+  caps?.get(kind) is some(cap) and income.total(entries, only: kind).low >= i128(cap) * 12
 }

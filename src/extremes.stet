@@ -7,8 +7,8 @@ import ./policy { Policy }
 import ./screening { SizeRow }
 import ./truth {
   TrueEntry, TruePerson, Truth, ceiling_for, could_be, countable_income, deductible, gross_income,
-  least_paid, true_paid, entries_allow, has_missing, in_a_year, is_member, member_count,
-  members_income, might_be_member, people_allow, person_allows, true_total,
+  is_included, true_sum, entries_allow, in_a_year, is_member, member_count, members_income,
+  might_be_member, people_allow, person_allows,
 }
 
 // Which end of a range to reach. Where there's no top, `plenty` of cents a year stands for it.
@@ -30,34 +30,30 @@ pub spec fn Aim.is_met_by(self, cents: Int, range: Range) -> Bool {
   cents >= 0 and if @is_up { cents >= min(@end_score(range), @plenty) } else { cents <= range.low }
 }
 
-pub spec fn is_total_of(range: Range, entries: [Entry]) -> Bool {
-  range.low == entries.sum(entry => in_a_year(entry.amount.low, entry.period))
-    and if range.high is some(high) {
-      not has_missing(entries)
-        and high == entries.sum(entry => in_a_year(entry.amount.high else 0, entry.period))
-    } else {
-      has_missing(entries)
-    }
-}
+pub spec fn is_total_of(range: Range, entries: [Entry], only: DeductionKind?) -> Bool {
+  is_missing = any entry in entries { is_included(entry.kind, only) and entry.amount.high is none }
+  least = entries.sum(entry => {
+    if is_included(entry.kind, only) { in_a_year(entry.amount.low, entry.period) } else { 0 }
+  })
 
-pub spec fn is_paid_for(range: Range, entries: [Entry], kind: DeductionKind) -> Bool {
-  is_missing = any entry in entries { entry.kind == kind and entry.amount.high is none }
-  range.low == least_paid(entries, kind)
-    and if range.high is some(high) {
-      not is_missing
-        and high == entries.sum(entry => {
-          if entry.kind == kind { in_a_year(entry.amount.high else 0, entry.period) } else { 0 }
-        })
+  most = entries.sum(entry => {
+    if is_included(entry.kind, only) {
+      in_a_year(entry.amount.high else 0, entry.period)
     } else {
-      is_missing
+      0
     }
+  })
+
+  range.low == least
+    and if range.high is some(high) { not is_missing and high == most } else { is_missing }
 }
 
 pub spec fn is_share_of(share: Share, person: Person) -> Bool {
   match share {
-    :certain(range) => might_be_member(person) and is_total_of(range, person.income)
-    :possible(range) =>
-      might_be_member(person) and person.nights.low < 182 and is_total_of(range, person.income)
+    :certain(range) => might_be_member(person) and is_total_of(range, person.income, only: none)
+    :possible(range) => might_be_member(person)
+      and person.nights.low < 182
+      and is_total_of(range, person.income, only: none)
     :nothing => not might_be_member(person)
   }
 }
@@ -114,20 +110,17 @@ proof fn every_entry_reaches_its_end(entries: [Entry], aim: Aim) {
   }
 }
 
-pub proof fn entries_reach_their_end(entries: [Entry], range: Range, aim: Aim) {
-  require is_total_of(range, entries)
+pub proof fn entries_reach_their_end(
+  entries: [Entry],
+  range: Range,
+  aim: Aim,
+  only: DeductionKind?,
+) {
+  require is_total_of(range, entries, only)
 
   claim entries_allow(entries, entries_at_end(entries, aim))
-  claim true_total(entries_at_end(entries, aim)) >= 0
-  claim aim.score(true_total(entries_at_end(entries, aim))) >= aim.end_score(range)
-
-  every_entry_reaches_its_end(entries, aim)
-}
-
-pub proof fn kind_reaches_its_end(entries: [Entry], kind: DeductionKind, range: Range, aim: Aim) {
-  require is_paid_for(range, entries, kind)
-
-  claim aim.is_met_by(true_paid(entries_at_end(entries, aim), kind), range)
+  claim true_sum(entries_at_end(entries, aim), only) >= 0
+  claim aim.score(true_sum(entries_at_end(entries, aim), only)) >= aim.end_score(range)
 
   every_entry_reaches_its_end(entries, aim)
 }
@@ -180,7 +173,7 @@ proof fn people_reach_their_end(people: [Person], shares: [Share], members: Int,
       aim,
     )
     if shares[last] is :certain(range) | :possible(range) {
-      entries_reach_their_end(people[last].income, range, aim)
+      entries_reach_their_end(people[last].income, range, aim, only: none)
     }
   }
 }
@@ -222,7 +215,7 @@ pub proof fn case_reaches_its_end(
   row: SizeRow,
   aim: Aim,
 ) {
-  require is_total_of(own, case.income)
+  require is_total_of(own, case.income, only: none)
   require every any_aim: Aim {
     any_aim.is_met_by(deductible(entries_at_end(case.deductions, any_aim), policy.caps), allowed)
   }
@@ -237,7 +230,7 @@ pub proof fn case_reaches_its_end(
   income_aim = Aim { is_up: aim.is_up, plenty: aim.plenty + max(allowed.low, 0) }
   deductions_aim = Aim { is_up: not aim.is_up, plenty: max(row.gross.low, 0) }
   prove can_reach(row.gross, own, shares, row.size - 1, income_aim)
-  entries_reach_their_end(case.income, own, income_aim)
+  entries_reach_their_end(case.income, own, income_aim, only: none)
   people_reach_their_end(case.people, shares, row.size - 1, income_aim)
   real = Truth {
     income: entries_at_end(case.income, income_aim),

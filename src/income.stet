@@ -1,7 +1,7 @@
 // Adds up entries as ranges. Everything is in cents a year, so regular pay is never rounded.
-import ./case { Entry, Natural, Period }
+import ./case { DeductionKind, Entry, Natural, Period }
 import ./extremes { is_total_of }
-import ./truth { TrueEntry, are_exact, entries_allow, has_missing, in_a_year, true_total }
+import ./truth { TrueEntry, entries_allow, has_missing, in_a_year, is_included, true_sum }
 
 // With no `high`, there's no telling how large it is. An i128 has room for any amounts' total.
 pub data Range { low: i128, high: i128? }
@@ -56,22 +56,36 @@ pub fn yearly(entry: Entry) -> Range {
   }
 }
 
-pub fn total(entries: [Entry]) -> Range {
+// Adds up all the entries, or `only` the deductions of one kind.
+pub fn total(entries: [Entry], only: DeductionKind? = none) -> Range {
   claim every real: List<TrueEntry> {
-    if entries_allow(entries, real) { result.covers(true_total(real)) }
+    if entries_allow(entries, real) { result.covers(true_sum(real, only)) }
   }
 
-  claim is_total_of(result, entries)
-  claim (result.high is none) == has_missing(entries)
-  claim if are_exact(entries) { result.high == result.low }
+  claim is_total_of(result, entries, only)
+  claim if only is none { (result.high is none) == has_missing(entries) }
+  claim if every entry in entries {
+    not is_included(entry.kind, only) or entry.amount.high == entry.amount.low
+  } {
+    result.high == result.low
+  }
 
   var sum = Range { low: 0, high: 0 }
   for at, entry in entries {
     invariant every real: List<TrueEntry> {
-      if entries_allow(entries, real) { sum.covers(true_total(real[..at])) }
+      if entries_allow(entries, real) { sum.covers(true_sum(real[..at], only)) }
     }
 
-    sum = sum.plus(yearly(entry))
+    if only is not none and entry.kind != only { continue }
+
+    amount = yearly(entry)
+
+    // Rounding keeps the order. The prover can find this alone, but only by a long search.
+    prove every real: List<TrueEntry> {
+      if entries_allow(entries, real) { amount.covers(in_a_year(real[at].cents, real[at].period)) }
+    }
+
+    sum = sum.plus(amount)
   }
 
   sum

@@ -114,7 +114,7 @@ proof fn itemizing_does_no_better(whole: Case, known: Case, loose: Policy, real:
   claim if could_be(known, real) and not qualifies(real, loose) { could_be_over(whole, loose) }
 
   plenty = Aim { is_up: true, plenty: max(gross_income(real), 0) }
-  entries_reach_their_end(known.deductions, Range { low: 0, high: none }, plenty)
+  entries_reach_their_end(known.deductions, Range { low: 0, high: none }, plenty, only: none)
   best = Truth { ..real, deductions: entries_at_end(known.deductions, plenty) }
   prove if could_be(whole, real) and qualifies(real, loose) {
     could_be(known, best) and qualifies(best, loose)

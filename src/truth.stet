@@ -78,6 +78,17 @@ pub spec fn true_paid(truth: [TrueEntry], kind: DeductionKind) -> Int {
   truth.sum(entry => if entry.kind == kind { in_a_year(entry.cents, entry.period) } else { 0 })
 }
 
+// A total is `only` of one kind of deduction, or else of all the entries.
+pub spec fn is_included(kind: DeductionKind?, only: DeductionKind?) -> Bool {
+  only is none or kind == only
+}
+
+// This lets one proof cover both totals. They keep their own definitions, since the rules below are
+// written in them, and should read without a filter that they don't use.
+pub spec fn true_sum(truth: [TrueEntry], only: DeductionKind?) -> Int {
+  if only is some(kind) { true_paid(truth, kind) } else { true_total(truth) }
+}
+
 pub spec fn up_to_cap(truth: [TrueEntry], kind: DeductionKind, caps: Caps) -> Int {
   paid = true_paid(truth, kind)
   if caps.get(kind) is some(cap) { min(paid, cap * 12) } else { paid }
