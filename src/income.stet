@@ -56,8 +56,9 @@ pub fn yearly(entry: Entry) -> Range {
   }
 }
 
-// Adds up all the entries, or `only` the deductions of one kind.
-pub fn total(entries: [Entry], only: DeductionKind? = none) -> Range {
+// Adds up all the entries, or `only` the deductions of one kind. It's inline so that a total of
+// them all, which the search for thresholds repeats many times, doesn't pay for the filter.
+pub inline fn total(entries: [Entry], only: DeductionKind? = none) -> Range {
   claim every real: List<TrueEntry> {
     if entries_allow(entries, real) { result.covers(true_sum(real, only)) }
   }
