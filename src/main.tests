@@ -3,8 +3,26 @@
 import server/scenarios { CommandResult, run_command, write_file }
 import ./helpers { expect_report, office_ceiling, sample_limits, sample_report, with_samples }
 
+const readme: Str = embed "../README.md"
+const example: Str = embed "../samples/example.json"
+
+// Whether `text` is shown in README.md, indented and with no line left out.
+fn is_in_readme(text: Str) -> Bool {
+  block = text.lines().map(line => if line == "" { "\n" } else { "    {line}\n" }).join("")
+  readme.contains("\n\n{block}\n")
+}
+
 // With a byte-order mark, CR LF and a last row of empty cells.
 fn as_exported(csv: Str) -> Text { "\u{feff}{csv},\n".replace("\n", "\r\n") }
+
+test "README.md's example runs as it's shown" with scenarios {
+  with_samples(() => {
+    write_file("example", example)
+    printed = run_command("limits example")
+    expect printed.exit_code == 0 and is_in_readme(printed.stdout)
+    expect is_in_readme(sample_limits) and is_in_readme(example)
+  })
+}
 
 test "the invented applicants are reported" with scenarios {
   with_samples(() => {
