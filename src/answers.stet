@@ -76,6 +76,7 @@ proof fn deductible_follows_an_amount(costs: [TrueEntry], at: Int, cents: Int, c
   claim if cents >= costs[at].cents { after >= deductible(costs, caps) }
   claim if cents <= costs[at].cents { after <= deductible(costs, caps) }
 
+  // Without caps it's the whole total, and with them it's made of each kind's.
   total_follows_an_amount(costs, at, cents, only: none)
   total_follows_an_amount(costs, at, cents, only: :child_support)
   total_follows_an_amount(costs, at, cents, only: :dependent_care)
